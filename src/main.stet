@@ -1,0 +1,3 @@
+import ./board { Board }
+
+fn main() { Console.print("The board begins as {Board.new().sizes}.") }
