@@ -1,11 +1,4 @@
-fn board_of(sizes: [Bundle]) -> Board {
-  var board = Board.new()
-  for size in sizes {
-    _ = board.make(board.recipe_for(size) else panic("{size} is out of reach"))
-  }
-
-  board
-}
+import ./helpers { board_of }
 
 test "a turn doubles a size or adds two" {
   var board = Board.new()
