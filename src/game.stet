@@ -124,6 +124,82 @@ pub fn Game.play(edit self, recipe: Recipe) -> Bundle {
   @board.make(recipe)
 }
 
+// All that the computer is told. It has no score, since that would give your order away if the
+// computer made it.
+pub data ComputerView {
+  board: Board,
+  counter: List<Bundle>,
+  own_order: Bundle,
+  your_filled_order: Bundle?,
+}
+
+pub fn Game.computer_view(self) -> ComputerView {
+  ComputerView {
+    board: @board,
+    counter: @deal.counter,
+    own_order: @deal.computers,
+    your_filled_order: if maker_of(@board, @deal.yours) == :you { @deal.yours } else { none },
+  }
+}
+
+spec fn have_you_filled_yours(game: Game) -> Bool {
+  any at, size in game.board.sizes { at % 2 == 1 and size == game.deal.yours }
+}
+
+// Until you fill your order, the computer sees just the same whatever that order is.
+pub proof fn your_order_is_hidden(a: Game, b: Game) {
+  require a.board == b.board, a.deal.counter == b.deal.counter
+  require a.deal.computers == b.deal.computers
+  require not have_you_filled_yours(a), not have_you_filled_yours(b)
+
+  claim a.computer_view() == b.computer_view()
+  claim a.is_over() == b.is_over()
+}
+
+// All that the screen is drawn from.
+pub data YourView {
+  board: Board,
+  counter: List<Bundle>,
+  own_order: Bundle,
+  computers_order: Bundle?,
+  your_coins: Int,
+  computers_coins: Int,
+}
+
+pub fn Game.your_view(self) -> YourView {
+  claim result.your_coins == earned(@deal, @board.sizes, :you)
+  claim result.computers_coins == earned(@deal, @board.sizes, :computer)
+
+  is_revealed = @is_over() or @board.has(@deal.computers)
+  YourView {
+    board: @board,
+    counter: @deal.counter,
+    own_order: @deal.yours,
+    computers_order: if is_revealed { @deal.computers } else { none },
+    your_coins: @coins(:you),
+    computers_coins: @coins(:computer),
+  }
+}
+
+// Until it's made or the game ends, you see just the same whatever the computer's order is.
+pub proof fn computers_order_is_hidden(a: Game, b: Game) {
+  require a.board == b.board, a.deal.counter == b.deal.counter, a.deal.yours == b.deal.yours
+  require not a.is_over(), not a.board.has(a.deal.computers), not b.board.has(b.deal.computers)
+
+  claim a.your_view() == b.your_view()
+
+  same_earnings(a.deal, b.deal, a.board.sizes, :you)
+  same_earnings(a.deal, b.deal, a.board.sizes, :computer)
+}
+
+proof fn same_earnings(a: Deal, b: Deal, sizes: [Bundle], player: Player) {
+  require every size in sizes { is_ordered(a, size) == is_ordered(b, size) }
+
+  claim earned(a, sizes, player) == earned(b, sizes, player)
+
+  if sizes.size > 1 { same_earnings(a, b, sizes[..sizes.size - 1], player) }
+}
+
 // While an order waits, some size on the board can have a strand added to it.
 pub proof fn there_is_always_a_move(game: Game) {
   require not game.is_over()

@@ -38,3 +38,16 @@ test "a deal has an order in each band, and two large private ones" (seed: u32) 
   expect drawn.counter.map(order => (order - 1) / 5) == [2, 3, 4, 5, 6, 7, 8, 9]
   expect drawn.yours >= 31 and drawn.computers >= 31
 }
+
+test "the computer learns your order when you fill it, but not by making it" {
+  expect game_after(deal, [2, 4, 8, 16, 32, 40]).computer_view().your_filled_order is none
+  expect game_after(deal, [2, 4, 8, 16, 32, 40, 33]).computer_view().your_filled_order == 33
+  expect game_after(deal, [2, 4, 8, 16, 32, 33]).computer_view().your_filled_order is none
+}
+
+test "you learn the computer's order when anyone makes it, or when the shop closes" {
+  expect game_after(deal, [2, 4, 8, 16, 32]).your_view().computers_order is none
+  expect game_after(deal, [2, 4, 8, 16, 32, 40]).your_view().computers_order == 40
+  expect game_after(deal, [2, 4, 8, 16, 32, 33, 40]).your_view().computers_order == 40
+  expect game_after(deal, [2, 3, 6, 12, 18]).your_view().computers_order == 40
+}
