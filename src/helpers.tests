@@ -1,5 +1,5 @@
 // Ways to set up a position, for the other tests.
-import ./board { Board, Bundle }
+import ./board { Board, Bundle, largest }
 import ./game { Deal, Game }
 
 pub fn board_of(sizes: [Bundle]) -> Board {
@@ -19,4 +19,13 @@ pub fn game_after(deal: Deal, sizes: [Bundle]) -> Game {
   }
 
   game
+}
+
+pub fn legal_moves(board: Board) -> List<Bundle> {
+  var moves = List<Bundle>()
+  for size in 1..=largest {
+    if not board.has(size) and board.recipe_for(size) is not none { moves.push(size) }
+  }
+
+  moves
 }
