@@ -1,0 +1,56 @@
+// Guesses your private order from the sizes that you've made. Each possible order starts out
+// equally likely, and gains or loses by how well it explains each of your moves (Bayes' rule).
+import ./board { Bundle }
+import ./chains { Position, Sizes }
+import ./game { ComputerView, maker_at, maker_of, private_orders }
+
+pub data Guess { order: Bundle, chance: F64 }
+
+// How much likelier than an idle move you're taken to be to make each kind of move.
+const filling_appeal = 200.0
+const nearing_appeal = 5.0
+const exposing_appeal = 0.25
+
+// Lists the orders that you might have, likeliest first, or none once you've filled yours. A size
+// that the computer made stays on the list, since it isn't told when it takes your order.
+pub fn guess_order(view: ComputerView) -> List<Guess> {
+  if view.your_filled_order is not none { return [] }
+
+  var guesses = private_orders(view.counter)
+    .filter(order => order != view.own_order and maker_of(view.board, order) != :you)
+    .map(order => Guess { order, chance: chance_of_your_moves(view, order) })
+  total = guesses.sum(guess => guess.chance)
+  for edit guess in guesses { guess.chance /= total }
+  guesses.sort_by(guess => -guess.chance)
+  guesses
+}
+
+fn chance_of_your_moves(view: ComputerView, order: Bundle) -> F64 {
+  counter = Sizes.of(view.counter)
+  var chance = 1.0
+  for at, size in view.board.sizes {
+    // Anyone would serve the counter, so that says nothing about a private order.
+    if maker_at(at) != :you or counter.includes(size) { continue }
+
+    position = Position.of(view.board.sizes[..at])
+    choices = position.in_reach.except(counter).list()
+    total = choices.sum(choice => appeal(position, choice, counter, order))
+    chance *= appeal(position, size, counter, order) / total
+  }
+
+  chance
+}
+
+// How much a player who holds `order` would want to make `size`.
+fn appeal(position: Position, size: Bundle, counter: Sizes, order: Bundle) -> F64 {
+  next = position.after(size)
+  progress = if size == order {
+    filling_appeal
+  } else if next.steps_to(order) < position.steps_to(order) {
+    nearing_appeal
+  } else {
+    1.0
+  }
+
+  if next.in_reach.among(counter).is_empty() { progress } else { progress * exposing_appeal }
+}
