@@ -1,16 +1,4 @@
-import ./helpers { board_of, legal_moves }
-
-// Each pick chooses one of the legal moves.
-fn board_from(picks: [u8]) -> Board {
-  var sizes = List<Bundle>()
-  for pick in picks {
-    moves = legal_moves(board_of(sizes))
-    if moves.is_empty() { break }
-    sizes.push(moves[Int(pick) % moves.size])
-  }
-
-  board_of(sizes)
-}
+import ./helpers { board_from, board_of, legal_moves }
 
 fn can_make_within(board: Board, steps: Int, target: Bundle) -> Bool {
   board.has(target)

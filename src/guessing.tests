@@ -1,6 +1,6 @@
 import random
 import ./game { Deal, Game }
-import ./helpers { game_after, legal_moves }
+import ./helpers { game_after, legal_moves, make }
 
 const deal = Deal { counter: [29, 47], yours: 37, computers: 43 }
 
@@ -41,8 +41,7 @@ fn beeline(seed: Int) -> Game {
   loop {
     chain = Position.of(game.board.sizes).shortest_chain(order)
     if chain.size == 1 { return game }
-    size = if game.to_move() == :you { chain[0] } else { legal_moves(game.board)[0] }
-    _ = game.play(game.board.recipe_for(size) else panic("it's in reach"))
+    make(edit game, if game.to_move() == :you { chain[0] } else { legal_moves(game.board)[0] })
   }
 }
 

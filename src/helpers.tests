@@ -11,13 +11,26 @@ pub fn board_of(sizes: [Bundle]) -> Board {
   board
 }
 
+// Each pick chooses one of the legal moves.
+pub fn board_from(picks: [u8]) -> Board {
+  var sizes = List<Bundle>()
+  for pick in picks {
+    moves = legal_moves(board_of(sizes))
+    if moves.is_empty() { break }
+    sizes.push(moves[Int(pick) % moves.size])
+  }
+
+  board_of(sizes)
+}
+
+pub fn make(edit game: Game, size: Bundle) {
+  _ = game.play(game.board.recipe_for(size) else panic("{size} is out of reach"))
+}
+
 // Makes each size in turn, for you and then for the computer.
 pub fn game_after(deal: Deal, sizes: [Bundle]) -> Game {
   var game = Game.new(deal)
-  for size in sizes {
-    _ = game.play(game.board.recipe_for(size) else panic("{size} is out of reach"))
-  }
-
+  for size in sizes { make(edit game, size) }
   game
 }
 

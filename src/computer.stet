@@ -1,0 +1,100 @@
+// Chooses the computer's move. It's given only a ComputerView, so it can't look at your order.
+import random
+import ./board { Bundle }
+import ./chains { Position, Sizes }
+import ./game { ComputerView }
+import ./guessing { Guess, guess_order }
+
+// The computer tries every move for `turns_ahead` turns after its own, and then every run of orders
+// that could follow. On a careless turn, it doesn't look at what you could do at the counter.
+pub table Level | turns_ahead: Int | careless_chance: F64 {
+  apprentice    | 0                | 0.8
+  cook          | 0                | 0.25
+  master        | 3                | 0.0
+}
+
+// More than all the orders pay together.
+const unbeatable = 10_000
+
+pub fn choose_size(view: ComputerView, level: Level, edit rng: random.Rng) -> Bundle {
+  position = Position.of(view.board.sizes)
+  counter = Sizes.of(view.counter)
+  guesses = guess_order(view)
+  is_careless = rng.chance(level.careless_chance)
+
+  var options = List<(Bundle, F64)>()
+  for size in copy position.in_reach {
+    public_worth = if is_careless {
+      pay_for(size, counter)
+    } else {
+      lead_after(position, size, counter, level.turns_ahead, -unbeatable, unbeatable)
+    }
+
+    tie_breaker = rng.float() / 2.0
+    worth = F64(public_worth) + private_worth(position, size, view.own_order, guesses)
+    options.push((size, worth + tie_breaker))
+  }
+
+  (best, _) = options.max_by(option => option.1) else panic("there's a move while an order waits")
+  best
+}
+
+// What making `size` does for the computer's private order, and against the ones you might have.
+fn private_worth(position: Position, size: Bundle, own_order: Bundle, guesses: [Guess]) -> F64 {
+  next = position.after(size)
+  own = if size == own_order { F64(size) } else { prospect(next, own_order) }
+  own + guesses.sum(guess => {
+    guess.chance * if size == guess.order { F64(size) } else { -threat(next, guess.order) }
+  })
+}
+
+// What its own order is worth before it's made: half as much for each step away.
+fn prospect(position: Position, order: Bundle) -> F64 {
+  if position.made.includes(order) { return 0.0 }
+  F64(order) * 0.5.powi(position.steps_to(order))
+}
+
+// What your order is worth to you before it's made. You'll fill it if it's within reach. If it
+// isn't, you have to bring it there first, and the computer gets one turn to take it.
+fn threat(position: Position, order: Bundle) -> F64 {
+  if position.made.includes(order) { return 0.0 }
+  F64(order) * if position.in_reach.includes(order) { 1.0 } else { 0.7 }
+}
+
+fn pay_for(size: Bundle, counter: Sizes) -> Int {
+  if counter.includes(size) { size } else { 0 }
+}
+
+// How many more of the counter's coins the player who makes `size` gets than the rival, if both
+// play their best from there. This is an alpha-beta search, so a result that isn't between `low`
+// and `high` only says which side the true one is on.
+fn lead_after(
+  position: Position,
+  size: Bundle,
+  counter: Sizes,
+  turns_ahead: Int,
+  low: Int,
+  high: Int,
+) -> Int {
+  pay = pay_for(size, counter)
+  pay - best_lead(position.after(size), counter, turns_ahead, pay - high, pay - low)
+}
+
+// The same for the best move of whoever is next.
+fn best_lead(position: Position, counter: Sizes, turns_ahead: Int, low: Int, high: Int) -> Int {
+  if counter.except(position.made).is_empty() { return 0 }
+
+  // Past the last full turn, a player either serves an order or is assumed to have a harmless move.
+  is_last = turns_ahead <= 0
+  serving = position.in_reach.among(counter)
+  building = if is_last { Sizes.of([]) } else { position.in_reach.except(counter) }
+  var best = if is_last { 0 } else { -unbeatable }
+  for moves in [serving, building] {
+    for size in copy moves {
+      if best >= high { return best }
+      best = max(best, lead_after(position, size, counter, turns_ahead - 1, max(low, best), high))
+    }
+  }
+
+  best
+}

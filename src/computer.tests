@@ -1,0 +1,91 @@
+import ./game { Deal, Game }
+import ./helpers { board_from, game_after, legal_moves, make }
+
+fn masters_choice(deal: Deal, sizes: [Bundle]) -> Bundle {
+  var rng = random.new(each(0..5))
+  choose_size(game_after(deal, sizes).computer_view(), :master, edit rng)
+}
+
+test "it serves an order that's within reach" {
+  expect masters_choice(Deal { counter: [12, 49], yours: 37, computers: 43 }, [2, 4, 8]) == 12
+}
+
+test "it doesn't bring an order within your reach" {
+  // Either 7 or 8 would let you make 11.
+  expect masters_choice(Deal { counter: [11], yours: 37, computers: 43 }, [2, 3, 4]) is 5 | 6
+}
+
+test "it leaves a small order that would hand you a large one" {
+  expect masters_choice(Deal { counter: [12, 24], yours: 37, computers: 43 }, [2, 4, 8]) != 12
+}
+
+test "it fills its private order" {
+  expect masters_choice(Deal { counter: [47], yours: 37, computers: 40 }, [2, 4, 8, 16, 32]) == 40
+}
+
+test "it takes the order that you've been building toward" {
+  deal = Deal { counter: [49], yours: 36, computers: 47 }
+  expect masters_choice(deal, [2, 3, 6, 4, 12, 5, 18]) == 36
+}
+
+// Minimax, with nothing pruned.
+fn plain_lead(position: Position, counter: [Bundle], turns_ahead: Int) -> Int {
+  if counter.all(order => position.made.includes(order)) { return 0 }
+
+  var leads: List<Int> = if turns_ahead <= 0 { [0] } else { [] }
+  for size in copy position.in_reach {
+    if turns_ahead <= 0 and not counter.has(size) { continue }
+    pay = if counter.has(size) { size } else { 0 }
+    leads.push(pay - plain_lead(position.after(size), counter, turns_ahead - 1))
+  }
+
+  leads.max() else panic("there's always a move")
+}
+
+test "pruning doesn't change the search's answer" (counter: [Bundle; 4], picks: [u8; 6]) {
+  position = Position.of(board_from(picks).sizes)
+  expect best_lead(position, Sizes.of(counter), 2, -unbeatable, unbeatable)
+    == plain_lead(position, counter, 2)
+}
+
+// Stands in for a person, who serves what they can, avoids handing over an order, and otherwise
+// heads for their private one.
+fn careful_choice(game: Game, edit rng: random.Rng) -> Bundle {
+  view = game.your_view()
+  position = Position.of(view.board.sizes)
+  counter = Sizes.of(view.counter)
+  var moves = legal_moves(view.board)
+  rng.shuffle(edit moves)
+  moves.max_by(size => {
+    next = position.after(size)
+    pay = if counter.includes(size) or size == view.own_order { size } else { 0 }
+    gift = next.in_reach.among(counter).list().max() else 0
+    (pay - gift, -next.steps_to(view.own_order))
+  }) else panic("there's always a move")
+}
+
+fn wins_in_60_games(level: Level) -> Int {
+  var wins = 0
+  for seed in 0..60 {
+    var rng = random.new(seed)
+    var game = Game.new(Deal.draw(edit rng))
+    while not game.is_over() {
+      make(edit game, match game.to_move() {
+        :you => careful_choice(game, edit rng)
+        :computer => choose_size(game.computer_view(), level, edit rng)
+      })
+    }
+
+    if game.coins(:computer) > game.coins(:you) { wins += 1 }
+  }
+
+  wins
+}
+
+test "a careful player usually beats the apprentice" { expect wins_in_60_games(:apprentice) < 22 }
+test "the cook is an even match for a careful player" { expect 22 <= wins_in_60_games(:cook) <= 38 }
+
+test "the master usually beats a careful player" {
+  set_time_limit(120s)
+  expect wins_in_60_games(:master) > 38
+}
