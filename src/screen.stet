@@ -1,0 +1,105 @@
+// Everything that the game says. It works from YourView, so it can't give away the computer's
+// order.
+import unicode
+import ./board { Bundle, Recipe, Refusal, largest }
+import ./chains { Position, Sizes }
+import ./game { Player, YourView }
+
+const sizes_per_row = 10
+
+pub fn status(view: YourView) -> Text {
+  position = Position.of(view.board.sizes)
+  "{grid(position)}\n{waiting_orders(view, position)}{score(view)}"
+}
+
+// Shows a size in brackets if it's made, bare if it's within reach, and otherwise as a dot.
+fn grid(position: Position) -> Text {
+  var text = ""
+  for first in 1..=largest by sizes_per_row {
+    var row = ""
+    for size in first..first + sizes_per_row { row.add(cell(position, size).pad_start(5)) }
+    text.add("{row.trim_end()}\n")
+  }
+
+  text
+}
+
+fn cell(position: Position, size: Bundle) -> Text {
+  if position.made.includes(size) { return "[{size}]" }
+  if position.in_reach.includes(size) { "{size} " } else { ". " }
+}
+
+fn waiting_orders(view: YourView, position: Position) -> Text {
+  var orders: List<Text> = ["Orders"], steps: List<Text> = ["Steps away"]
+  for order in view.counter + [view.own_order] {
+    if position.made.includes(order) { continue }
+    orders.push(if order == view.own_order { "private {order}" } else { "{order}" })
+    steps.push("{position.steps_to(order)}")
+  }
+
+  alignments = List.filled_by(orders.size, at => if at == 0 { unicode.Align.left } else { :right })
+  unicode.format_table([orders, steps], alignments)
+}
+
+fn score(view: YourView) -> Text {
+  "Coins       you {view.your_coins}, computer {view.computers_coins}"
+}
+
+// Describes a turn, given the view just after it.
+pub fn turn(view: YourView, maker: Player, recipe: Recipe, size: Bundle) -> Text {
+  is_double = recipe.first == recipe.second
+  parts = if is_double { "{recipe.first}" } else { "{recipe.first} and {recipe.second}" }
+  "{action(maker, is_double)} {parts} into {size}.{reward(view, maker, size)}"
+}
+
+table action(maker: Player, is_double: Bool) -> Str {
+  :you      | true  => "You pull"
+  :you      | false => "You fold"
+  :computer | true  => "The computer pulls"
+  :computer | false => "The computer folds"
+}
+
+fn reward(view: YourView, maker: Player, size: Bundle) -> Text {
+  coins = match maker {
+    :you => "{size} coins to you."
+    :computer => "{size} coins to the computer."
+  }
+
+  if view.counter.has(size) { return " Served! {coins}" }
+  if size == view.own_order {
+    return match maker {
+      :you => "\nThat's your private order! {coins}"
+      :computer => "\nThat was your private order! {coins} It isn't told."
+    }
+  }
+
+  if size == view.computers_order { "\nThat's the computer's private order! {coins}" } else { "" }
+}
+
+pub fn refusal(reason: Refusal) -> Text {
+  match reason {
+    :not_on_board(size) => "{size} isn't on the board."
+    :already_made(size) => "{size} has been made already."
+    :too_large(size) => "{size} is too thick to lift. The largest bundle is {largest}."
+  }
+}
+
+pub fn closing(view: YourView) -> Text {
+  var lines: List<Text> = ["The last order is served, and the shop closes."]
+  if view.computers_order is some(order) and not view.board.has(order) {
+    lines.push("The computer never filled its private order, which was {order}.")
+  }
+
+  (yours, theirs) = (view.your_coins, view.computers_coins)
+  lines.push(
+    if yours > theirs {
+      "You win, by {yours} coins to {theirs}!"
+    } else if yours < theirs {
+      "The computer wins, by {theirs} coins to {yours}."
+    } else {
+      "It's a draw, at {yours} coins each."
+    }
+  )
+
+  lines.join("\n")
+}

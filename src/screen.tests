@@ -1,0 +1,56 @@
+import ./game { Deal }
+import ./helpers { game_after }
+
+const deal = Deal { counter: [12, 18], yours: 33, computers: 40 }
+
+fn view_after(sizes: [Bundle]) -> YourView { game_after(deal, sizes).your_view() }
+
+// Describes the last of these turns.
+fn last_turn(sizes: [Bundle]) -> Text {
+  before = game_after(deal, sizes[..sizes.size - 1])
+  size = sizes[sizes.size - 1]
+  recipe = before.board.recipe_for(size) else panic("{size} is out of reach")
+  turn(view_after(sizes), before.to_move(), recipe, size)
+}
+
+test "the status shows the board, the orders that still wait and the coins" {
+  expect status(view_after([2, 4, 8, 12])).lines() == [
+    "  [1]  [2]   3   [4]   5    6    .   [8]   9   10",
+    "   .  [12]  13   14    .   16    .    .    .   20",
+    "   .    .    .   24    .    .    .    .    .    .",
+    "   .    .    .    .    .    .    .    .    .    .",
+    "   .    .    .    .    .    .    .    .    .    .",
+    "",
+    "Orders      18  private 33",
+    "Steps away   2           3",
+    "Coins       you 0, computer 12",
+  ]
+}
+
+test "a turn says how the size was made, and who earned what" {
+  expect last_turn([2]) == "You pull 1 into 2."
+  expect last_turn([2, 4, 8, 12])
+    == "The computer folds 8 and 4 into 12. Served! 12 coins to the computer."
+  expect last_turn([2, 4, 8, 16, 32, 3, 33])
+    == "You fold 32 and 1 into 33.\nThat's your private order! 33 coins to you."
+  expect last_turn([2, 4, 8, 16, 32, 33])
+    .ends_with("\nThat was your private order! 33 coins to the computer. It isn't told.")
+  expect last_turn([2, 4, 8, 16, 32, 40])
+    .ends_with("\nThat's the computer's private order! 40 coins to the computer.")
+  expect last_turn([2, 4, 8, 16, 32, 3, 40])
+    .ends_with("\nThat's the computer's private order! 40 coins to you.")
+}
+
+test "the closing names the winner, and the computer's order if it's unfilled" {
+  expect closing(view_after([2, 3, 6, 12, 18])).lines() == [
+    "The last order is served, and the shop closes.",
+    "The computer never filled its private order, which was 40.",
+    "You win, by 18 coins to 12!",
+  ]
+  expect closing(view_after([2, 4, 8, 16, 32, 40, 12, 18])).lines()[1..]
+    == ["The computer wins, by 58 coins to 12."]
+
+  even = Deal { counter: [3, 5, 8], yours: 33, computers: 40 }
+  expect closing(game_after(even, [2, 3, 4, 5, 8]).your_view())
+    .ends_with("It's a draw, at 8 coins each.")
+}
