@@ -1,0 +1,31 @@
+// Reads what the player types.
+import ./board { Recipe }
+
+// A move names either the two sizes to add, or just their sum.
+pub type Move = sum_of(Recipe) | size(Int)
+
+pub type Command = make(Move) | show_board | help | quit
+
+// Returns none for a line that isn't a command. Whether a move is legal is left to the game.
+pub fn parse(line: [u8]) -> Command? {
+  text = (try line.utf8()).lower_ascii().replace("+", " + ")
+  match text.words().list() {
+    [] | ["board"] => :show_board
+    ["help"] | ["?"] => :help
+    ["quit"] | ["q"] => :quit
+    words => :make(try parse_move(words))
+  }
+}
+
+fn parse_move(words: [Str]) -> Move? {
+  match words {
+    [size] => :size(try size.to_int())
+    ["pull", size] => sum_of(size, size)
+    ["fold", first, second] | [first, "+", second] | [first, second] => sum_of(first, second)
+    else => none
+  }
+}
+
+fn sum_of(first: Str, second: Str) -> Move? {
+  :sum_of(Recipe { first: try first.to_int(), second: try second.to_int() })
+}

@@ -1,0 +1,18 @@
+test "a sum can be written in several ways" {
+  expect parse(each("4+2", " 4 + 2 ", "4 2", "fold 4 2", "FOLD\t4  2"))
+    == :make(:sum_of(Recipe { first: 4, second: 2 }))
+  expect parse("pull 4") == :make(:sum_of(Recipe { first: 4, second: 4 }))
+  expect parse("6") == :make(:size(6))
+}
+
+test "the other commands" {
+  expect parse(each("", "  ", "board")) == :show_board
+  expect parse(each("help", "?")) == :help
+  expect parse(each("quit", "Q")) == :quit
+}
+
+test "anything else isn't a command" {
+  expect parse(each("4+", "+4", "1+2+3", "fold 4", "pull", "2.5", "six", "9999999999999999999"))
+    is none
+  expect parse([0xff, '1']) is none
+}
