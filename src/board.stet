@@ -9,7 +9,7 @@ pub type Bundle = Int where 1 <= it <= largest
 // The two sizes that a turn adds. They're equal when it doubles one.
 pub data Recipe { first: Int, second: Int }
 
-pub type Refusal = not_on_board(Int) | already_made(Int) | too_large(Int)
+pub type Refusal = not_on_board(Int) | already_made(Int) | too_large(Int) | out_of_reach(Int)
 
 // The sizes are in the order that they were made.
 pub type Board { pub readonly sizes: List<Bundle> }

@@ -94,7 +94,7 @@ pub fn Game.coins(self, player: Player) -> Int {
 
 // Takes the next player's turn, and returns the new size. If it fails, it's still their turn.
 pub fn Game.play(edit self, recipe: Recipe) -> Bundle {
-  require not @is_over()
+  proved require not @is_over()
 
   spec sum = recipe.first + recipe.second
   claim @deal == old @deal

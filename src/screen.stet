@@ -5,6 +5,26 @@ import ./board { Bundle, Recipe, Refusal, largest }
 import ./chains { Position, Sizes }
 import ./game { Player, YourView }
 
+pub const help = """
+  You and the computer take turns to add a bundle of noodles to a shared board.
+  Pull a size to double it, or fold two together to add them. No size is made
+  twice, and none goes over {largest}.
+
+  Whoever makes an order's exact number earns a coin a strand, so mind what you
+  bring within your rival's reach. You each have a private order too, which the
+  other can take by guessing it. When the public orders are all served, the
+  richer noodle maker wins.
+
+    4+2, fold 4 2   add two sizes
+    4+4, pull 4     double a size
+    6               make a size from any two that add up to it
+    board           show the board: [4] is made, 6 is in reach, a dot is neither
+    help, quit
+  """
+
+pub const not_understood = "Type a sum such as 1+1, a size such as 2, or help."
+pub const farewell = "You hang up your apron. Come again!"
+
 const sizes_per_row = 10
 
 pub fn status(view: YourView) -> Text {
@@ -81,6 +101,7 @@ pub fn refusal(reason: Refusal) -> Text {
     :not_on_board(size) => "{size} isn't on the board."
     :already_made(size) => "{size} has been made already."
     :too_large(size) => "{size} is too thick to lift. The largest bundle is {largest}."
+    :out_of_reach(size) => "No two sizes on the board add up to {size}."
   }
 }
 

@@ -1,0 +1,74 @@
+// One game against the computer, as a conversation: a line goes in, and a reply comes out.
+import random
+import ./board { Board, Bundle, Recipe, Refusal, largest }
+import ./commands { Move }
+import ./computer { Level }
+import ./game { Deal, Game }
+import ./screen
+
+pub type Duel { game: Game, level: Level, rng: random.Rng, has_quit: Bool = false }
+
+pub fn Duel.new(seed: Int, level: Level) -> Duel {
+  // The computer has its own stream, so that its random numbers don't depend on the deal's.
+  var dealer = random.stream(seed, 0)
+  Duel { game: Game.new(Deal.draw(edit dealer)), level, rng: random.stream(seed, 1) }
+}
+
+pub fn Duel.is_finished(self) -> Bool { @has_quit or @game.is_over() }
+
+pub fn Duel.status(self) -> Text { screen.status(@game.your_view()) }
+
+pub fn Duel.answer(edit self, line: [u8]) -> Text {
+  proved require not @is_finished()
+
+  command = commands.parse(line) else return screen.not_understood
+  match command {
+    :make(move) => @play_round(move) catch reason { screen.refusal(reason) }
+    :show_board => @status()
+    :help => screen.help
+    :quit => {
+      @has_quit = true
+      screen.farewell
+    }
+  }
+}
+
+// Takes your turn and then the computer's, or fails with a Refusal.
+fn Duel.play_round(edit self, move: Move) -> Text {
+  proved require not @game.is_over()
+  claim if fails { identical(self, old self) }
+
+  var reply = take_turn(edit @game, recipe_of(move, @game.board))
+  if not @game.is_over() { reply.add("\n{@computers_turn()}") }
+
+  view = @game.your_view()
+  "{reply}\n\n{if @game.is_over() { screen.closing(view) } else { screen.status(view) }}"
+}
+
+fn Duel.computers_turn(edit self) -> Text {
+  proved require not @game.is_over()
+
+  size = computer.choose_size(@game.computer_view(), @level, edit @rng)
+  recipe = @game.board.recipe_for(size) else panic("the computer chose a size that's out of reach")
+  take_turn(edit @game, recipe) catch _ { panic("the computer chose a size that's made already") }
+}
+
+fn take_turn(edit game: Game, recipe: Recipe) -> Text {
+  proved require not game.is_over()
+
+  maker = game.to_move()
+  size = game.play(recipe)
+  screen.turn(game.your_view(), maker, recipe, size)
+}
+
+fn recipe_of(move: Move, board: Board) -> Recipe {
+  match move {
+    :sum_of(recipe) => recipe
+    :size(number) => {
+      if number > largest { fail Refusal.too_large(number) }
+      if board.has(number) { fail Refusal.already_made(number) }
+      size = Bundle.of(number) else fail Refusal.out_of_reach(number)
+      board.recipe_for(size) else fail Refusal.out_of_reach(number)
+    }
+  }
+}

@@ -1,0 +1,53 @@
+import ./helpers { legal_moves }
+
+fn duel_with(deal: Deal, level: Level) -> Duel {
+  Duel { game: Game.new(deal), level, rng: random.new(1) }
+}
+
+test "a line that isn't a legal move costs no turn" {
+  var duel = Duel.new(7, :cook)
+  (line, reply) = each(
+    ("2+1", "2 isn't on the board."),
+    ("1", "1 has been made already."),
+    ("3", "No two sizes on the board add up to 3."),
+    ("0", "No two sizes on the board add up to 0."),
+    ("51", "51 is too thick to lift. The largest bundle is 50."),
+    ("noodle", "Type a sum such as 1+1, a size such as 2, or help."),
+  )
+  expect duel.answer(line) == reply
+  expect duel.game.board.sizes == [1]
+}
+
+test "any bytes get an answer, and leave it your turn" (lines: List<List<u8>>) {
+  var duel = Duel.new(7, :cook)
+  for line in lines {
+    if duel.is_finished() { break }
+    expect not duel.answer(line).is_empty()
+    expect duel.game.is_over() or duel.game.to_move() == :you
+  }
+}
+
+test "the computer doesn't move after you close the shop" {
+  var duel = duel_with(Deal { counter: [2], yours: 33, computers: 40 }, :cook)
+  expect duel.answer("2").ends_with("You win, by 2 coins to 0!")
+  expect duel.is_finished() and duel.game.board.sizes == [1, 2]
+}
+
+// Two games that differ only in your order get the same moves from you. They go on even if the
+// computer makes one of those orders.
+test "your order has no effect on the computer until you fill it" (seed: u32, level: Level) {
+  set_time_limit(120s)
+  var rng = random.new(seed)
+  deal = Deal.draw(edit rng)
+  others = game.private_orders(deal.counter).filter(size => not deal.has_order(size))
+  other = others[rng.below(others.size)]
+  var a = duel_with(deal, level), b = duel_with(Deal { ..deal, yours: other }, level)
+
+  while not a.is_finished() {
+    moves = legal_moves(a.game.board).filter(size => size != deal.yours and size != other)
+    move = rng.choice(moves) else break
+    _ = a.answer("{move}")
+    _ = b.answer("{move}")
+    expect a.game.board == b.game.board
+  }
+}
