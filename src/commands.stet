@@ -1,10 +1,10 @@
 // Reads what the player types.
-import ./board { Recipe }
+import ./board { Bundle, Recipe }
 
 // A move names either the two sizes to add, or just their sum.
 pub type Move = sum_of(Recipe) | size(Int)
 
-pub type Command = make(Move) | show_board | help | quit
+pub type Command = make(Move) | preview(Move) | plan(Bundle?) | show_board | help | quit
 
 // Returns none for a line that isn't a command. Whether a move is legal is left to the game.
 pub fn parse(line: [u8]) -> Command? {
@@ -13,6 +13,9 @@ pub fn parse(line: [u8]) -> Command? {
     [] | ["board"] => :show_board
     ["help"] | ["?"] => :help
     ["quit"] | ["q"] => :quit
+    ["plan"] => :plan(none)
+    ["plan", size] => :plan(try Bundle.of(try size.to_int()))
+    words if words[0] == "try" => :preview(try parse_move(words[1..]))
     words => :make(try parse_move(words))
   }
 }

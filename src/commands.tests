@@ -7,6 +7,9 @@ test "a sum can be written in several ways" {
 
 test "the other commands" {
   expect parse(each("", "  ", "board")) == :show_board
+  expect parse("try 4+2") == :preview(:sum_of(Recipe { first: 4, second: 2 }))
+  expect parse("plan") == :plan(none)
+  expect parse("plan 23") == :plan(23)
   expect parse(each("help", "?")) == :help
   expect parse(each("quit", "Q")) == :quit
 }
@@ -14,5 +17,6 @@ test "the other commands" {
 test "anything else isn't a command" {
   expect parse(each("4+", "+4", "1+2+3", "fold 4", "pull", "2.5", "six", "9999999999999999999"))
     is none
+  expect parse(each("try", "try quit", "plan 0", "plan 51")) is none
   expect parse([0xff, '1']) is none
 }

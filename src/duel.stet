@@ -24,6 +24,8 @@ pub fn Duel.answer(edit self, line: [u8]) -> Text {
   command = commands.parse(line) else return screen.not_understood
   match command {
     :make(move) => @play_round(move) catch reason { screen.refusal(reason) }
+    :preview(move) => @preview(move) catch reason { screen.refusal(reason) }
+    :plan(target) => screen.plan(@game.your_view(), target)
     :show_board => @status()
     :help => screen.help
     :quit => {
@@ -31,6 +33,14 @@ pub fn Duel.answer(edit self, line: [u8]) -> Text {
       screen.farewell
     }
   }
+}
+
+// Tries the move on a copy of the board, and not of the game, which would show whether it's the
+// computer's private order.
+fn Duel.preview(self, move: Move) -> Text {
+  var board = copy @game.board
+  size = board.make(recipe_of(move, board))
+  screen.preview(@game.your_view(), size)
 }
 
 // Takes your turn and then the computer's, or fails with a Refusal.

@@ -1,4 +1,4 @@
-import ./helpers { legal_moves }
+import ./helpers { game_after, legal_moves }
 
 fn duel_with(deal: Deal, level: Level) -> Duel {
   Duel { game: Game.new(deal), level, rng: random.new(1) }
@@ -25,6 +25,19 @@ test "any bytes get an answer, and leave it your turn" (lines: List<List<u8>>) {
     expect not duel.answer(line).is_empty()
     expect duel.game.is_over() or duel.game.to_move() == :you
   }
+}
+
+test "trying and planning cost no turn, and don't give the computer's order away" {
+  deal = Deal { counter: [18, 41, 48], yours: 37, computers: each(36, 40, 45) }
+  var duel = Duel { ..duel_with(deal, :cook), game: game_after(deal, [2, 4, 8, 12, 24, 32]) }
+  expect duel.answer("try 36") == "After 36, the computer could make 48 or private 37."
+  expect duel.answer("try 8+1") == "After 9, the computer could make 18 or 41 or 48."
+  expect duel.answer("try 48") == "After 48, no order that you know of is within reach."
+  expect duel.answer("try 4+4") == "8 has been made already."
+  expect duel.answer("plan") == "37 takes 2 steps: 5, 37."
+  expect duel.answer("plan 40") == "40 takes 1 step: 40."
+  expect duel.answer("plan 12") == "12 has been made already."
+  expect duel.game.board.sizes == [1, 2, 4, 8, 12, 24, 32]
 }
 
 test "the computer doesn't move after you close the shop" {

@@ -18,6 +18,8 @@ pub const help = """
     4+2, fold 4 2   add two sizes
     4+4, pull 4     double a size
     6               make a size from any two that add up to it
+    try 6           see which orders a move would leave within reach
+    plan, plan 23   find a shortest way to your private order, or to any size
     board           show the board: [4] is made, 6 is in reach, a dot is neither
     help, quit
   """
@@ -53,7 +55,7 @@ fn waiting_orders(view: YourView, position: Position) -> Text {
   var orders: List<Text> = ["Orders"], steps: List<Text> = ["Steps away"]
   for order in view.counter + [view.own_order] {
     if position.made.includes(order) { continue }
-    orders.push(if order == view.own_order { "private {order}" } else { "{order}" })
+    orders.push(label(view, order))
     steps.push("{position.steps_to(order)}")
   }
 
@@ -94,6 +96,29 @@ fn reward(view: YourView, maker: Player, size: Bundle) -> Text {
   }
 
   if size == view.computers_order { "\nThat's the computer's private order! {coins}" } else { "" }
+}
+
+// Says which of the orders that you know about the computer could make after you make `size`.
+pub fn preview(view: YourView, size: Bundle) -> Text {
+  in_reach = Position.of(view.board.sizes).after(size).in_reach
+  exposed = (view.counter + [view.own_order]).filter(order => in_reach.includes(order))
+  if exposed.is_empty() {
+    return "After {size}, no order that you know of is within reach."
+  }
+
+  "After {size}, the computer could make {exposed.map(order => label(view, order)).join(" or ")}."
+}
+
+fn label(view: YourView, order: Bundle) -> Text {
+  if order == view.own_order { "private {order}" } else { "{order}" }
+}
+
+// With no target, this plans for your private order.
+pub fn plan(view: YourView, target: Bundle?) -> Text {
+  size = target else view.own_order
+  chain = Position.of(view.board.sizes).shortest_chain(size)
+  if chain.is_empty() { return refusal(:already_made(size)) }
+  "{size} takes {chain.size.with_noun("step", "steps")}: {chain.map(step => "{step}").join(", ")}."
 }
 
 pub fn refusal(reason: Refusal) -> Text {
