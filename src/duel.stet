@@ -4,9 +4,16 @@ import ./board { Board, Bundle, Recipe, Refusal, largest }
 import ./commands { Move }
 import ./computer { Level }
 import ./game { Deal, Game }
+import ./guessing
 import ./screen
 
-pub type Duel { game: Game, level: Level, rng: random.Rng, has_quit: Bool = false }
+pub type Duel {
+  game: Game,
+  level: Level,
+  rng: random.Rng,
+  last_hunch: Bundle? = none,
+  has_quit: Bool = false,
+}
 
 pub fn Duel.new(seed: Int, level: Level) -> Duel {
   // The computer has its own stream, so that its random numbers don't depend on the deal's.
@@ -50,6 +57,7 @@ fn Duel.play_round(edit self, move: Move) -> Text {
 
   var reply = take_turn(edit @game, recipe_of(move, @game.board))
   if not @game.is_over() { reply.add("\n{@computers_turn()}") }
+  if not @game.is_over() and @new_hunch() is some(order) { reply.add("\n{screen.hunch(order)}") }
 
   view = @game.your_view()
   "{reply}\n\n{if @game.is_over() { screen.closing(view) } else { screen.status(view) }}"
@@ -61,6 +69,15 @@ fn Duel.computers_turn(edit self) -> Text {
   size = computer.choose_size(@game.computer_view(), @level, edit @rng)
   recipe = @game.board.recipe_for(size) else panic("the computer chose a size that's out of reach")
   take_turn(edit @game, recipe) catch _ { panic("the computer chose a size that's made already") }
+}
+
+// The computer thinks aloud, so that you can tell when a bluff is working. It doesn't say the same
+// thing twice in a row.
+fn Duel.new_hunch(edit self) -> Bundle? {
+  order = try guessing.hunch(@game.computer_view())
+  if order == @last_hunch { return none }
+  @last_hunch = order
+  order
 }
 
 fn take_turn(edit game: Game, recipe: Recipe) -> Text {

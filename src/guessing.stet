@@ -11,6 +11,8 @@ const filling_appeal = 200.0
 const nearing_appeal = 5.0
 const exposing_appeal = 0.25
 
+const hunch_chance = 0.15
+
 // Lists the orders that you might have, likeliest first, or none once you've filled yours. A size
 // that the computer made stays on the list, since it isn't told when it takes your order.
 pub fn guess_order(view: ComputerView) -> List<Guess> {
@@ -23,6 +25,12 @@ pub fn guess_order(view: ComputerView) -> List<Guess> {
   for edit guess in guesses { guess.chance /= total }
   guesses.sort_by(guess => -guess.chance)
   guesses
+}
+
+// The guess that's still to be made and is worth saying aloud, if there is one.
+pub fn hunch(view: ComputerView) -> Bundle? {
+  best = try guess_order(view).first_where(guess => not view.board.has(guess.order))
+  if best.chance >= hunch_chance { best.order } else { none }
 }
 
 fn chance_of_your_moves(view: ComputerView, order: Bundle) -> F64 {

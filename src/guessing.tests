@@ -56,3 +56,9 @@ test "a player who heads straight for an order is usually among the first three 
 
   expect found > 80
 }
+
+test "a hunch needs evidence, and is never a size that's on the board" {
+  expect hunch(game_after(deal, []).computer_view()) is none
+  expect hunch(game_after(deal, [2, 3, 6, 4, 12, 5, 18]).computer_view()) == 36
+  expect hunch(game_after(deal, [2, 3, 6, 4, 12, 5, 18, 36]).computer_view()) != 36
+}

@@ -98,6 +98,8 @@ fn reward(view: YourView, maker: Player, size: Bundle) -> Text {
   if size == view.computers_order { "\nThat's the computer's private order! {coins}" } else { "" }
 }
 
+pub fn hunch(order: Bundle) -> Text { "It eyes your bundles. \"Building toward {order}, are we?\"" }
+
 // Says which of the orders that you know about the computer could make after you make `size`.
 pub fn preview(view: YourView, size: Bundle) -> Text {
   in_reach = Position.of(view.board.sizes).after(size).in_reach
