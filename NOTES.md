@@ -16,3 +16,13 @@ SPEC.md is silent on these, so each has a chosen answer that the owner may want 
 5. I'm not shown the computer's private order until someone makes it or the game ends.
 6. A typo or a refused move never costs me my turn.
 7. Until the shop closes, there's always a move to make.
+
+## Other rules
+- You move first.
+- The counter has one order from each run of five sizes, from 11–15 up to 46–50.
+- A private order is from 31 to 50, and differs from every other order. The computer knows that much.
+- A private order pays like any other, and one that's unfilled when the shop closes pays nothing.
+- You're told at once if you make the computer's private order.
+- Equal coins are a draw.
+- The same seed, level and moves give the same game.
+- An empty line shows the board. The end of the input quits, and the exit code is 0 whoever wins.
