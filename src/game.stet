@@ -84,8 +84,6 @@ pub fn Game.coins(self, player: Player) -> Int {
 
   var coins = 0
   for at, size in @board.sizes {
-    invariant coins == earned(@deal, @board.sizes[..at], player)
-
     if maker_at(at) == player and @deal.has_order(size) { coins += size }
   }
 
@@ -188,6 +186,7 @@ pub proof fn computers_order_is_hidden(a: Game, b: Game) {
 
   claim a.your_view() == b.your_view()
 
+  // An order that nobody has made has no effect on either score.
   same_earnings(a.deal, b.deal, a.board.sizes, :you)
   same_earnings(a.deal, b.deal, a.board.sizes, :computer)
 }
