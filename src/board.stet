@@ -37,6 +37,13 @@ pub fn Board.has(self, size: Int) -> Bool {
   @sizes.any(made => made == size)
 }
 
+// Whether `size` is a legal move.
+pub spec fn Board.can_make(self, size: Bundle) -> Bool {
+  not @sizes.has(size) and any first in @sizes {
+    any second in @sizes { first + second == size }
+  }
+}
+
 // Puts the recipe's sum on the board and returns it, or fails with a Refusal.
 pub fn Board.make(edit self, recipe: Recipe) -> Bundle {
   spec sum = recipe.first + recipe.second
