@@ -17,13 +17,27 @@ pub table Level | turns_ahead: Int | careless_chance: F64 {
 const unbeatable = 10_000
 
 pub fn choose_size(view: ComputerView, level: Level, edit rng: random.Rng) -> Bundle {
+  proved require any size: Bundle { view.board.can_make(size) }
+  claim view.board.can_make(result)
+
   position = Position.of(view.board.sizes)
   counter = Sizes.of(view.counter)
   guesses = guess_order(view)
   is_careless = rng.chance(level.careless_chance)
 
+  prove every size: Bundle { position.in_reach.holds(size) == view.board.can_make(size) } by {
+    chains.moves_in_reach_are_the_legal_ones(view.board, size)
+  }
+
   var options = List<(Bundle, F64)>()
   for size in copy position.in_reach {
+    invariant every left: Bundle {
+      if _rest.holds(left) { position.in_reach.holds(left) }
+    }
+
+    invariant every option in options { position.in_reach.holds(option.0) }
+    invariant options.size > 0 or _rest == position.in_reach
+
     public_worth = if is_careless {
       pay_for(size, counter)
     } else {
@@ -35,6 +49,7 @@ pub fn choose_size(view: ComputerView, level: Level, edit rng: random.Rng) -> Bu
     options.push((size, worth + tie_breaker))
   }
 
+  prove options.size > 0
   (best, _) = options.max_by(option => option.1) else panic("there's a move while an order waits")
   best
 }

@@ -1,6 +1,7 @@
 // One game against the computer, as a conversation: a line goes in, and a reply comes out.
 import random
 import ./board { Board, Bundle, Recipe, Refusal, largest }
+import ./chains
 import ./commands { Move }
 import ./computer { Level }
 import ./game { Deal, Game }
@@ -65,7 +66,15 @@ fn Duel.play_round(edit self, move: Move) -> Text {
 
 fn Duel.computers_turn(edit self) -> Text {
   proved require not @game.is_over()
+  claim never panics except [
+    computer.lead_after,
+    computer.best_lead,
+    chains.Position.shortest_chain,
+    chains.Position.chain_within,
+    "deep recursion",
+  ]
 
+  proof game.there_is_always_a_move(@game)
   size = computer.choose_size(@game.computer_view(), @level, edit @rng)
   recipe = @game.board.recipe_for(size) else panic("the computer chose a size that's out of reach")
   take_turn(edit @game, recipe) catch _ { panic("the computer chose a size that's made already") }

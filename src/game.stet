@@ -204,6 +204,7 @@ pub proof fn there_is_always_a_move(game: Game) {
   require not game.is_over()
 
   claim any size in game.board.sizes { size < largest and not game.board.has(size + 1) }
+  claim any size: Bundle { game.board.can_make(size) }
 
   if game.deal.counter.first_where(order => not game.board.has(order)) is some(order) {
     there_is_a_gap(game.board, order)
