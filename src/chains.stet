@@ -10,6 +10,9 @@ pub type Sizes { bits: u64 = 0 }
 
 pub spec fn Sizes.holds(self, size: Int) -> Bool { has_bit(@bits, size) }
 
+// This falls as a loop takes sizes out of the set, which shows that the loop ends.
+pub spec fn Sizes.word(self) -> u64 { @bits }
+
 pub fn Sizes.of(sizes: [Bundle]) -> Sizes {
   claim every size: Bundle { result.holds(size) == sizes.has(size) }
 
@@ -40,7 +43,7 @@ pub fn Sizes.except(self, other: Sizes) -> Sizes { Sizes { bits: @bits & ~other.
 pub Sizes is Iterator {
   fn next(edit self) -> Bundle? {
     claim (result is none) == every size: Bundle { not (old self).holds(size) }
-    claim if result is some(size) { (old self).holds(size) }
+    claim if result is some(size) { (old self).holds(size) and @word() < (old self).word() }
     claim every size: Bundle { @holds(size) == ((old self).holds(size) and size != result) }
 
     if @bits == 0 { return none }
@@ -85,6 +88,26 @@ pub fn Position.after(self, size: Bundle) -> Position {
   Position { made: Sizes { bits: made }, in_reach: Sizes { bits: sums & every_bundle & ~made } }
 }
 
+pub spec fn Position.sizes_left(self) -> Int {
+  claim 0 <= result <= largest
+
+  range_list(1, largest + 1).count(size => not @made.holds(size))
+}
+
+pub proof fn a_move_leaves_one_size_fewer(position: Position, size: Bundle) {
+  require position.in_reach.holds(size)
+
+  claim position.after(size).sizes_left() == position.sizes_left() - 1
+
+  spec next = position.after(size)
+  count_differs_at(
+    range_list(1, largest + 1),
+    size - 1,
+    other => not position.made.holds(other),
+    other => not next.made.holds(other),
+  )
+}
+
 // The searches' idea of a legal move is the board's.
 pub proof fn moves_in_reach_are_the_legal_ones(board: Board, size: Bundle) {
   claim Position.of(board.sizes).in_reach.holds(size) == board.can_make(size)
@@ -93,22 +116,82 @@ pub proof fn moves_in_reach_are_the_legal_ones(board: Board, size: Bundle) {
 // Returns the fewest sizes that lead to `target`, in an order that they can be made. The list is
 // empty if it's made already.
 pub fn Position.shortest_chain(self, target: Bundle) -> List<Bundle> {
+  proved require @made.holds(1)
+  claim never panics except ["deep recursion"]
+  claim terminates
+  claim result.size < target
+
   if @made.includes(target) { return [] }
+  prove can_count_up(self, target - 1, target, 0)
   for steps in 1..target {
+    invariant steps == 1 or not can_count_up(self, steps - 1, target, 0)
+
     if @chain_within(steps, target, above: 0) is some(chain) { return chain }
   }
 
   panic("adding one strand at a time reaches any size")
 }
 
-pub fn Position.steps_to(self, target: Bundle) -> Int { @shortest_chain(target).size }
+pub fn Position.steps_to(self, target: Bundle) -> Int {
+  proved require @made.holds(1)
+
+  @shortest_chain(target).size
+}
+
+// Whether adding one strand at a time gets to `target` in time, from a size that's made.
+spec fn can_count_up(position: Position, steps: Int, target: Int, above: Int) -> Bool {
+  position.made.holds(1) and not position.made.holds(target) and any from: Bundle {
+    position.made.holds(from) and above <= from < target <= from + steps
+  }
+}
+
+spec fn largest_below(sizes: Sizes, limit: Int) -> Int {
+  claim result == 0 or (sizes.holds(result) and 0 < result < limit)
+  claim every size in 1..limit {
+    if sizes.holds(size) { size <= result }
+  }
+
+  if limit <= 1 {
+    0
+  } else if sizes.holds(limit - 1) {
+    limit - 1
+  } else {
+    largest_below(sizes, limit - 1)
+  }
+}
 
 // Any chain still works when it's sorted, so this only tries rising ones.
 fn Position.chain_within(self, steps: Int, target: Bundle, above: Int) -> List<Bundle>? {
+  proved require steps >= 1
+  decreases steps
+  claim never panics except ["deep recursion"]
+  claim terminates
+  claim if result is some(chain) { 1 <= chain.size <= steps }
+  claim if can_count_up(self, steps, target, above) { result is not none }
+
+  // The size after the largest one that's made below the target is always in reach.
+  spec next = largest_below(@made, target) + 1
+  prove if can_count_up(self, steps, target, above) {
+    above < next <= target
+      and target < next + steps
+      and @made.holds(next - 1)
+      and not @made.holds(next)
+  }
+
+  prove if can_count_up(self, steps, target, above) {
+    is_sum_of_two(@made, next) and @in_reach.holds(next)
+  }
+
   if @in_reach.includes(target) { return [target] }
   if steps == 1 { return none }
 
   for size in copy @in_reach {
+    invariant if can_count_up(self, steps, target, above) { _rest.holds(next) }
+
+    prove if can_count_up(self, steps, target, above) and size == next {
+      can_count_up(@after(size), steps - 1, target, size)
+    }
+
     if size <= above or size > target { continue }
     if @after(size).chain_within(steps - 1, target, above: size) is some(rest) {
       return [size] + rest

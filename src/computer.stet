@@ -1,6 +1,6 @@
 // Chooses the computer's move. It's given only a ComputerView, so it can't look at your order.
 import random
-import ./board { Bundle }
+import ./board { Bundle, largest }
 import ./chains { Position, Sizes }
 import ./game { ComputerView }
 import ./guessing { Guess, guess_order }
@@ -19,6 +19,7 @@ const unbeatable = 10_000
 pub fn choose_size(view: ComputerView, level: Level, edit rng: random.Rng) -> Bundle {
   proved require any size: Bundle { view.board.can_make(size) }
   claim view.board.can_make(result)
+  claim terminates
 
   position = Position.of(view.board.sizes)
   counter = Sizes.of(view.counter)
@@ -37,6 +38,7 @@ pub fn choose_size(view: ComputerView, level: Level, edit rng: random.Rng) -> Bu
 
     invariant every option in options { position.in_reach.holds(option.0) }
     invariant options.size > 0 or _rest == position.in_reach
+    decreases _rest.word()
 
     public_worth = if is_careless {
       pay_for(size, counter)
@@ -56,6 +58,8 @@ pub fn choose_size(view: ComputerView, level: Level, edit rng: random.Rng) -> Bu
 
 // What making `size` does for the computer's private order, and against the ones you might have.
 fn private_worth(position: Position, size: Bundle, own_order: Bundle, guesses: [Guess]) -> F64 {
+  proved require position.made.holds(1)
+
   next = position.after(size)
   own = if size == own_order { F64(size) } else { prospect(next, own_order) }
   own + guesses.sum(guess => {
@@ -65,6 +69,8 @@ fn private_worth(position: Position, size: Bundle, own_order: Bundle, guesses: [
 
 // What its own order is worth before it's made: half as much for each step away.
 fn prospect(position: Position, order: Bundle) -> F64 {
+  proved require position.made.holds(1)
+
   if position.made.includes(order) { return 0.0 }
   F64(order) * 0.5.powi(position.steps_to(order))
 }
@@ -80,6 +86,13 @@ fn pay_for(size: Bundle, counter: Sizes) -> Int {
   if counter.includes(size) { size } else { 0 }
 }
 
+// A search's numbers change by at most one bundle for each size that's made, so they stay small.
+spec fn has_room(position: Position, turns_ahead: Int, low: Int, high: Int) -> Bool {
+  turns_ahead >= position.sizes_left() - largest
+    and max(low.abs(), high.abs()) + largest * position.sizes_left()
+      <= unbeatable + 2 * largest * largest
+}
+
 // How many more of the counter's coins the player who makes `size` gets than the rival, if both
 // play their best from there. This is an alpha-beta search, so a result that isn't between `low`
 // and `high` only says which side the true one is on.
@@ -91,12 +104,26 @@ fn lead_after(
   low: Int,
   high: Int,
 ) -> Int {
+  proved require position.in_reach.holds(size)
+  proved require has_room(position, turns_ahead + 1, low, high)
+  decreases (position.sizes_left(), 0)
+  claim result.abs() <= unbeatable + largest * position.sizes_left()
+  claim never panics except ["deep recursion"]
+  claim terminates
+
+  proof chains.a_move_leaves_one_size_fewer(position, size)
   pay = pay_for(size, counter)
   pay - best_lead(position.after(size), counter, turns_ahead, pay - high, pay - low)
 }
 
 // The same for the best move of whoever is next.
 fn best_lead(position: Position, counter: Sizes, turns_ahead: Int, low: Int, high: Int) -> Int {
+  proved require has_room(position, turns_ahead, low, high)
+  decreases (position.sizes_left(), 1)
+  claim result.abs() <= unbeatable + largest * position.sizes_left()
+  claim never panics except ["deep recursion"]
+  claim terminates
+
   if counter.except(position.made).is_empty() { return 0 }
 
   // Past the last full turn, a player either serves an order or is assumed to have a harmless move.
@@ -105,7 +132,14 @@ fn best_lead(position: Position, counter: Sizes, turns_ahead: Int, low: Int, hig
   building = if is_last { Sizes.of([]) } else { position.in_reach.except(counter) }
   var best = if is_last { 0 } else { -unbeatable }
   for moves in [serving, building] {
+    invariant best.abs() <= unbeatable + largest * position.sizes_left()
+
     for size in copy moves {
+      invariant best.abs() <= unbeatable + largest * position.sizes_left()
+      invariant every left: Bundle {
+        if _rest.holds(left) { position.in_reach.holds(left) }
+      }
+
       if best >= high { return best }
       best = max(best, lead_after(position, size, counter, turns_ahead - 1, max(low, best), high))
     }

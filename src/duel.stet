@@ -1,7 +1,6 @@
 // One game against the computer, as a conversation: a line goes in, and a reply comes out.
 import random
 import ./board { Board, Bundle, Recipe, Refusal, largest }
-import ./chains
 import ./commands { Move }
 import ./computer { Level }
 import ./game { Deal, Game }
@@ -24,10 +23,19 @@ pub fn Duel.new(seed: Int, level: Level) -> Duel {
 
 pub fn Duel.is_finished(self) -> Bool { @has_quit or @game.is_over() }
 
-pub fn Duel.status(self) -> Text { screen.status(@game.your_view()) }
+pub fn Duel.status(self) -> Text {
+  claim never panics except ["deep recursion"]
+  claim terminates
+
+  screen.status(@game.your_view())
+}
 
 pub fn Duel.answer(edit self, line: [u8]) -> Text {
   proved require not @is_finished()
+
+  // The searches recurse once for each size that they make, so they're never deep.
+  claim never panics except ["deep recursion"]
+  claim terminates
 
   command = commands.parse(line) else return screen.not_understood
   match command {
@@ -66,13 +74,6 @@ fn Duel.play_round(edit self, move: Move) -> Text {
 
 fn Duel.computers_turn(edit self) -> Text {
   proved require not @game.is_over()
-  claim never panics except [
-    computer.lead_after,
-    computer.best_lead,
-    chains.Position.shortest_chain,
-    chains.Position.chain_within,
-    "deep recursion",
-  ]
 
   proof game.there_is_always_a_move(@game)
   size = computer.choose_size(@game.computer_view(), @level, edit @rng)

@@ -51,6 +51,8 @@ fn chance_of_your_moves(view: ComputerView, order: Bundle) -> F64 {
 
 // How much a player who holds `order` would want to make `size`.
 fn appeal(position: Position, size: Bundle, counter: Sizes, order: Bundle) -> F64 {
+  proved require position.made.holds(1)
+
   next = position.after(size)
   progress = if size == order {
     filling_appeal

@@ -52,6 +52,8 @@ fn cell(position: Position, size: Bundle) -> Text {
 }
 
 fn waiting_orders(view: YourView, position: Position) -> Text {
+  proved require position.made.holds(1)
+
   var orders: List<Text> = ["Orders"], steps: List<Text> = ["Steps away"]
   for order in view.counter + [view.own_order] {
     if position.made.includes(order) { continue }
