@@ -44,6 +44,12 @@ pub spec fn Board.can_make(self, size: Bundle) -> Bool {
   }
 }
 
+// Whether `recipe` is a legal move.
+pub spec fn Board.accepts(self, recipe: Recipe) -> Bool {
+  sum = recipe.first + recipe.second
+  @has(recipe.first) and @has(recipe.second) and sum <= largest and not @has(sum)
+}
+
 // Puts the recipe's sum on the board and returns it, or fails with a Refusal.
 pub fn Board.make(edit self, recipe: Recipe) -> Bundle {
   spec sum = recipe.first + recipe.second

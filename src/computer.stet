@@ -1,6 +1,7 @@
-// Chooses the computer's move. It's given only a ComputerView, so it can't look at your order.
+// Chooses what the computer does and says. It's given only a ComputerView, so it can't look at your
+// order.
 import random
-import ./board { Bundle, largest }
+import ./board { Bundle, Recipe, largest }
 import ./chains { Position, Sizes }
 import ./game { ComputerView }
 import ./guessing { Guess, guess_order }
@@ -16,7 +17,29 @@ pub table Level | turns_ahead: Int | careless_chance: F64 {
 // More than all the orders pay together.
 const unbeatable = 10_000
 
-pub fn choose_size(view: ComputerView, level: Level, edit rng: random.Rng) -> Bundle {
+// All that the computer remembers from one turn to the next.
+pub type Computer { level: Level, rng: random.Rng, pub readonly last_hunch: Bundle? = none }
+
+pub fn Computer.new(level: Level, take rng: random.Rng) -> Computer { Computer { level, rng } }
+
+pub fn Computer.choose_recipe(edit self, view: ComputerView) -> Recipe {
+  proved require any size: Bundle { view.board.can_make(size) }
+  claim view.board.accepts(result)
+
+  size = choose_size(view, @level, edit @rng)
+  view.board.recipe_for(size) else panic("the computer chose a size that's out of reach")
+}
+
+// The computer thinks aloud, so that you can tell when a bluff is working. It doesn't say the same
+// thing twice in a row.
+pub fn Computer.new_hunch(edit self, view: ComputerView) -> Bundle? {
+  order = try guessing.hunch(view)
+  if order == @last_hunch { return none }
+  @last_hunch = order
+  order
+}
+
+fn choose_size(view: ComputerView, level: Level, edit rng: random.Rng) -> Bundle {
   proved require any size: Bundle { view.board.can_make(size) }
   claim view.board.can_make(result)
   claim terminates

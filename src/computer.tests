@@ -28,6 +28,14 @@ test "it takes the order that you've been building toward" {
   expect masters_choice(deal, [2, 3, 6, 4, 12, 5, 18]) == 36
 }
 
+test "it says a hunch once" {
+  deal = Deal { counter: [29, 47], yours: 37, computers: 43 }
+  view = game_after(deal, [2, 3, 6, 4, 12, 5, 18, 7]).computer_view()
+  var computer = Computer.new(:cook, random.new(1))
+  expect computer.new_hunch(view) == 36
+  expect computer.new_hunch(view) is none
+}
+
 // Minimax, with nothing pruned.
 fn plain_lead(position: Position, counter: [Bundle], turns_ahead: Int) -> Int {
   if counter.all(order => position.made.includes(order)) { return 0 }

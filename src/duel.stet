@@ -2,23 +2,21 @@
 import random
 import ./board { Board, Bundle, Recipe, Refusal, largest }
 import ./commands { Move }
-import ./computer { Level }
+import ./computer { Computer, Level }
 import ./game { Deal, Game }
-import ./guessing
 import ./screen
 
-pub type Duel {
-  game: Game,
-  level: Level,
-  rng: random.Rng,
-  last_hunch: Bundle? = none,
-  has_quit: Bool = false,
-}
+pub type Duel { game: Game, computer: Computer, has_quit: Bool = false }
+  // Whenever you're asked for a line, it's your turn.
+  claim @game.is_over() or @game.to_move() == :you
 
 pub fn Duel.new(seed: Int, level: Level) -> Duel {
   // The computer has its own stream, so that its random numbers don't depend on the deal's.
   var dealer = random.stream(seed, 0)
-  Duel { game: Game.new(Deal.draw(edit dealer)), level, rng: random.stream(seed, 1) }
+  Duel {
+    game: Game.new(Deal.draw(edit dealer)),
+    computer: Computer.new(level, random.stream(seed, 1)),
+  }
 }
 
 pub fn Duel.is_finished(self) -> Bool { @has_quit or @game.is_over() }
@@ -65,29 +63,19 @@ fn Duel.play_round(edit self, move: Move) -> Text {
   claim if fails { identical(self, old self) }
 
   var reply = take_turn(edit @game, recipe_of(move, @game.board))
-  if not @game.is_over() { reply.add("\n{@computers_turn()}") }
-  if not @game.is_over() and @new_hunch() is some(order) { reply.add("\n{screen.hunch(order)}") }
+  if not @game.is_over() {
+    proof game.there_is_always_a_move(@game)
+    recipe = @computer.choose_recipe(@game.computer_view())
+    turn = take_turn(edit @game, recipe) catch _ { panic("the computer's move was refused") }
+    reply.add("\n{turn}")
+  }
+
+  if not @game.is_over() and @computer.new_hunch(@game.computer_view()) is some(order) {
+    reply.add("\n{screen.hunch(order)}")
+  }
 
   view = @game.your_view()
   "{reply}\n\n{if @game.is_over() { screen.closing(view) } else { screen.status(view) }}"
-}
-
-fn Duel.computers_turn(edit self) -> Text {
-  proved require not @game.is_over()
-
-  proof game.there_is_always_a_move(@game)
-  size = computer.choose_size(@game.computer_view(), @level, edit @rng)
-  recipe = @game.board.recipe_for(size) else panic("the computer chose a size that's out of reach")
-  take_turn(edit @game, recipe) catch _ { panic("the computer chose a size that's made already") }
-}
-
-// The computer thinks aloud, so that you can tell when a bluff is working. It doesn't say the same
-// thing twice in a row.
-fn Duel.new_hunch(edit self) -> Bundle? {
-  order = try guessing.hunch(@game.computer_view())
-  if order == @last_hunch { return none }
-  @last_hunch = order
-  order
 }
 
 fn take_turn(edit game: Game, recipe: Recipe) -> Text {

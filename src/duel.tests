@@ -1,7 +1,7 @@
 import ./helpers { game_after, legal_moves }
 
 fn duel_with(deal: Deal, level: Level) -> Duel {
-  Duel { game: Game.new(deal), level, rng: random.new(1) }
+  Duel { game: Game.new(deal), computer: Computer.new(level, random.new(1)) }
 }
 
 test "a line that isn't a legal move costs no turn" {
@@ -61,13 +61,6 @@ test "your order has no effect on the computer until you fill it" (seed: u32, le
     move = rng.choice(moves) else break
     _ = a.answer("{move}")
     _ = b.answer("{move}")
-    expect a.game.board == b.game.board and a.last_hunch == b.last_hunch
+    expect a.game.board == b.game.board and a.computer.last_hunch == b.computer.last_hunch
   }
-}
-
-test "the computer says a hunch once" {
-  deal = Deal { counter: [29, 47], yours: 37, computers: 43 }
-  var duel = Duel { ..duel_with(deal, :cook), game: game_after(deal, [2, 3, 6, 4, 12, 5, 18, 7]) }
-  expect duel.new_hunch() == 36
-  expect duel.new_hunch() is none
 }
