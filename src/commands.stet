@@ -9,14 +9,25 @@ pub type Command = make(Move) | preview(Move) | plan(Bundle?) | show_board | hel
 // Returns none for a line that isn't a command. Whether a move is legal is left to the game.
 pub fn parse(line: [u8]) -> Command? {
   text = (try line.utf8()).lower_ascii().replace("+", " + ")
-  match text.words().list() {
+  parse_words(text.words().list())
+}
+
+fn parse_words(words: [Str]) -> Command? {
+  // Nothing that begins with another word is taken for a move, so it can't use up your turn.
+  claim if result is some(:make(_)) {
+    words[0] == "pull" or words[0] == "fold" or words[0].to_int() is not none
+  }
+
+  claim (result is some(:quit)) == (words.size == 1 and (words[0] == "quit" or words[0] == "q"))
+
+  match words {
     [] | ["board"] => :show_board
     ["help"] | ["?"] => :help
     ["quit"] | ["q"] => :quit
     ["plan"] => :plan(none)
     ["plan", size] => :plan(try Bundle.of(try size.to_int()))
-    words if words[0] == "try" => :preview(try parse_move(words[1..]))
-    words => :make(try parse_move(words))
+    ["try", ..] => :preview(try parse_move(words[1..]))
+    else => :make(try parse_move(words))
   }
 }
 

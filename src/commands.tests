@@ -20,3 +20,27 @@ test "anything else isn't a command" {
   expect parse(each("try", "try quit", "plan 0", "plan 51")) is none
   expect parse([0xff, '1']) is none
 }
+
+test "a move is read as the numbers that were typed" {
+  for first in -1..=101 {
+    expect parse("{first}") == :make(:size(first))
+    expect parse("pull {first}") == :make(:sum_of(Recipe { first, second: first }))
+    for second in -1..=101 {
+      for line in ["{first}+{second}", "{first} {second}", "fold {first} {second}"] {
+        expect parse(line) == :make(:sum_of(Recipe { first, second }))
+        expect parse("try {line}") == :preview(:sum_of(Recipe { first, second }))
+      }
+    }
+  }
+}
+
+test "of all the lines of up to four words, only five shapes are moves" {
+  words = ["3", "+", "pull", "fold", "try", "plan", "board", "help", "quit", "noodle"]
+  var lines: List<Text> = [""], moves = List<Text>()
+  for _ in 0..4 {
+    lines = lines.flat_map(line => words.map(word => "{line} {word}"))
+    moves.append(lines.filter(line => parse(line) is some(:make(_))))
+  }
+
+  expect moves == [" 3", " 3 3", " pull 3", " 3 + 3", " fold 3 3"]
+}

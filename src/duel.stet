@@ -3,7 +3,7 @@ import random
 import ./board { Board, Bundle, Recipe, Refusal, largest }
 import ./commands { Move }
 import ./computer { Computer, Level }
-import ./game { Deal, Game }
+import ./game { Deal, Game, is_one_round }
 import ./screen
 
 pub type Duel { game: Game, computer: Computer, has_quit: Bool = false }
@@ -28,8 +28,33 @@ pub fn Duel.status(self) -> Text {
   screen.status(@game.your_view())
 }
 
+spec fn size_of(move: Move) -> Int {
+  match move {
+    :sum_of(recipe) => recipe.first + recipe.second
+    :size(size) => size
+  }
+}
+
+spec fn is_legal(move: Move, board: Board) -> Bool {
+  match move {
+    :sum_of(recipe) => board.accepts(recipe)
+    :size(size) => 1 <= size <= largest and board.can_make(size)
+  }
+}
+
 pub fn Duel.answer(edit self, line: [u8]) -> Text {
   proved require not @is_finished()
+
+  // Only a legal move or `quit` changes anything, even the computer's luck.
+  claim match commands.parse(line) {
+    some(:make(move)) => if is_legal(move, old @game.board) {
+      is_one_round(old @game, size_of(move), @game) and not @has_quit
+    } else {
+      identical(self, old self)
+    }
+    some(:quit) => identical(self, Duel { ..old self, has_quit: true })
+    else => identical(self, old self)
+  }
 
   // The searches recurse once for each size that they make, so they're never deep.
   claim never panics except ["deep recursion"]
@@ -60,6 +85,8 @@ fn Duel.preview(self, move: Move) -> Text {
 // Takes your turn and then the computer's, or fails with a Refusal.
 fn Duel.play_round(edit self, move: Move) -> Text {
   proved require not @game.is_over()
+  claim succeeds == is_legal(move, old @game.board)
+  claim if succeeds { is_one_round(old @game, size_of(move), @game) }
   claim if fails { identical(self, old self) }
 
   var reply = take_turn(edit @game, recipe_of(move, @game.board))

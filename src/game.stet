@@ -122,6 +122,17 @@ pub fn Game.play(edit self, recipe: Recipe) -> Bundle {
   @board.make(recipe)
 }
 
+// You make `size`. Then the computer makes just one, unless you served the last order.
+pub spec fn is_one_round(before: Game, size: Int, after: Game) -> Bool {
+  at = before.board.sizes.size
+  is_last = every order in before.deal.counter { order == size or before.board.has(order) }
+  after.deal == before.deal
+    and after.board.sizes.size == at + (if is_last { 1 } else { 2 })
+    and before.board.sizes.is_prefix_of(after.board.sizes)
+    and after.board.sizes[at] == size
+    and maker_at(at) == :you
+}
+
 // All that the computer is told. It has no score, since that would give your order away if the
 // computer made it.
 pub data ComputerView {
