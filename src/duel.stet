@@ -1,4 +1,6 @@
 // One game against the computer, as a conversation: a line goes in, and a reply comes out.
+part secrets
+
 import random
 import ./board { Board, Bundle, Recipe, Refusal, largest }
 import ./commands { Move }
@@ -11,6 +13,9 @@ pub type Duel { game: Game, computer: Computer, has_quit: Bool = false }
   claim @game.is_over() or @game.to_move() == :you
 
 pub fn Duel.new(seed: Int, level: Level) -> Duel {
+  // The computer starts out with nothing from the deal.
+  claim identical(result.computer, Computer.new(level, random.stream(seed, 1)))
+
   // The computer has its own stream, so that its random numbers don't depend on the deal's.
   var dealer = random.stream(seed, 0)
   Duel {
@@ -56,6 +61,11 @@ pub fn Duel.answer(edit self, line: [u8]) -> Text {
     else => identical(self, old self)
   }
 
+  // The proofs in secrets.stet rest on this.
+  claim if commands.parse(line) is some(:make(move)) and is_legal(move, old @game.board) {
+    has_replied(old self, size_of(move), self)
+  }
+
   // The searches recurse once for each size that they make, so they're never deep.
   claim never panics except ["deep recursion"]
   claim terminates
@@ -87,6 +97,7 @@ fn Duel.play_round(edit self, move: Move) -> Text {
   proved require not @game.is_over()
   claim succeeds == is_legal(move, old @game.board)
   claim if succeeds { is_one_round(old @game, size_of(move), @game) }
+  claim if succeeds { has_replied(old self, size_of(move), self) }
   claim if fails { identical(self, old self) }
 
   var reply = take_turn(edit @game, recipe_of(move, @game.board))

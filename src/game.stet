@@ -151,14 +151,17 @@ pub fn Game.computer_view(self) -> ComputerView {
   }
 }
 
-spec fn have_you_filled_yours(game: Game) -> Bool {
+pub spec fn have_you_filled_yours(game: Game) -> Bool {
   any at, size in game.board.sizes { at % 2 == 1 and size == game.deal.yours }
+}
+
+pub spec fn differ_only_in_your_order(a: Game, b: Game) -> Bool {
+  a.board == b.board and a.deal.counter == b.deal.counter and a.deal.computers == b.deal.computers
 }
 
 // Until you fill your order, the computer sees just the same whatever that order is.
 pub proof fn your_order_is_hidden(a: Game, b: Game) {
-  require a.board == b.board, a.deal.counter == b.deal.counter
-  require a.deal.computers == b.deal.computers
+  require differ_only_in_your_order(a, b)
   require not have_you_filled_yours(a), not have_you_filled_yours(b)
 
   claim a.computer_view() == b.computer_view()
