@@ -6,6 +6,7 @@ SPEC.md is silent on these, so each has a chosen answer that the owner may want 
 - **What if the computer makes your private number?** SPEC.md says that making the number wins the order, and also that the computer never sees your order before you fill it. So the computer gets the coins and you're told, but the computer isn't, and it goes on guessing.
 - **Is there a largest bundle?** Yes, 50 strands. With no limit, either player could double forever, and nobody would have to bring an order within reach.
 - **Does the computer have a private order too?** Yes, so that both sides can earn as much.
+- **May the computer's hunch name its own order?** Yes. If it passed over that number, you could tell its order from the hunch that it didn't say. So a hunch uses only what you both know, though the computer does rule its own order out when it picks a move.
 - **How is the duel won?** An order pays a coin a strand. The shop closes when the last public order is served, and whoever has more coins wins.
 
 ## Rules that must always hold
@@ -13,7 +14,7 @@ SPEC.md is silent on these, so each has a chosen answer that the owner may want 
 2. No size is made twice.
 3. An order is awarded only for its exact number, once, to whoever made it.
 4. The computer never sees my private order before I fill it.
-5. I'm not shown the computer's private order until someone makes it or the game ends.
+5. I'm not shown the computer's private order until someone makes it or the game ends. Its moves may hint at that order, but nothing else that's printed depends on it.
 6. A typo or a refused move never costs me my turn.
 7. Until the shop closes, there's always a move to make.
 

@@ -1,3 +1,4 @@
+import ./chains { Position }
 import ./helpers { game_after, legal_moves }
 
 fn duel_with(deal: Deal, level: Level) -> Duel {
@@ -63,4 +64,50 @@ test "your order has no effect on the computer until you fill it" (seed: u32, le
     _ = b.answer("{move}")
     expect a.game.board == b.game.board and a.computer.last_hunch == b.computer.last_hunch
   }
+}
+
+// Lines to type before a move: every `try` and a `plan`, which could each hint at an order.
+fn questions(target: Bundle) -> List<Text> {
+  ["board", "help", "noodle", "1+1+1", "1", "plan", "plan {target}"]
+    + List.filled_by(largest, at => "try {at + 1}")
+}
+
+// Plays a game in which you head for `target`, and then make the smallest size. In each round, it
+// tries a twin for every other order that the computer could still be hiding. The computer builds
+// toward its order, so the replies to a move are only compared if it made the same size in both.
+// Returns how many of those there were.
+fn compare_with_twins(deal: Deal, level: Level, target: Bundle) -> Int {
+  var duel = duel_with(deal, level), compared = 0
+  while not duel.is_finished() and not duel.game.board.has(deal.computers) {
+    before = copy duel
+    board = before.game.board
+    move = Position.of(board.sizes).shortest_chain(target).first() else legal_moves(board)[0]
+    answers = questions(target).map(line => duel.answer(line))
+    reply = duel.answer("{move}")
+
+    for other in game.private_orders(deal.counter) {
+      if deal.has_order(other) or board.has(other) { continue }
+      twin_game = game_after(Deal { ..deal, computers: other }, board.sizes[1..])
+      var twin = Duel { ..before, game: twin_game }
+      expect twin.status() == before.status()
+      expect questions(target).map(line => twin.answer(line)) == answers
+
+      twin_reply = twin.answer("{move}")
+      after = twin.game.board
+      is_shown = twin.is_finished() or after.has(other) or after.has(deal.computers)
+      if after == duel.game.board and not is_shown {
+        expect twin_reply == reply
+        compared += 1
+      }
+    }
+  }
+
+  compared
+}
+
+test "all that's printed is the same whatever the computer's order is" {
+  set_time_limit(120s)
+  var rng = random.new(each(0..4))
+  deal = Deal.draw(edit rng)
+  expect compare_with_twins(deal, each(Level.all), each(deal.yours, deal.computers)) > 0
 }

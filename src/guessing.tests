@@ -62,3 +62,9 @@ test "a hunch needs evidence, and is never a size that's on the board" {
   expect hunch(game_after(deal, [2, 3, 6, 4, 12, 5, 18]).computer_view()) == 36
   expect hunch(game_after(deal, [2, 3, 6, 4, 12, 5, 18, 36]).computer_view()) != 36
 }
+
+// The hunch once passed over the computer's own order, so a missing "36" told you what that was.
+test "a hunch is the same even if it's the computer's own order" {
+  twin = Deal { ..deal, computers: each(31, 36, 43) }
+  expect hunch(game_after(twin, [2, 3, 6, 4, 12, 5, 18]).computer_view()) == 36
+}
