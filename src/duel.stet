@@ -100,28 +100,19 @@ fn Duel.play_round(edit self, move: Move) -> Text {
   claim if succeeds { has_replied(old self, size_of(move), self) }
   claim if fails { identical(self, old self) }
 
-  var reply = take_turn(edit @game, recipe_of(move, @game.board))
+  yours = recipe_of(move, @game.board)
+  _ = @game.play(yours)
+
+  var computers: Recipe? = none
   if not @game.is_over() {
     proof game.there_is_always_a_move(@game)
     recipe = @computer.choose_recipe(@game.computer_view())
-    turn = take_turn(edit @game, recipe) catch _ { panic("the computer's move was refused") }
-    reply.add("\n{turn}")
+    _ = @game.play(recipe) catch _ { panic("the computer's move was refused") }
+    computers = recipe
   }
 
-  if not @game.is_over() and @computer.new_hunch(@game.computer_view()) is some(order) {
-    reply.add("\n{screen.hunch(order)}")
-  }
-
-  view = @game.your_view()
-  "{reply}\n\n{if @game.is_over() { screen.closing(view) } else { screen.status(view) }}"
-}
-
-fn take_turn(edit game: Game, recipe: Recipe) -> Text {
-  proved require not game.is_over()
-
-  maker = game.to_move()
-  size = game.play(recipe)
-  screen.turn(game.your_view(), maker, recipe, size)
+  hunch = if @game.is_over() { none } else { @computer.new_hunch(@game.computer_view()) }
+  screen.round(@game.your_view(), screen.Round { yours, computers, hunch })
 }
 
 fn recipe_of(move: Move, board: Board) -> Recipe {

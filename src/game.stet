@@ -176,6 +176,7 @@ pub data YourView {
   computers_order: Bundle?,
   your_coins: Int,
   computers_coins: Int,
+  is_over: Bool,
 }
 
 pub fn Game.your_view(self) -> YourView {
@@ -190,6 +191,7 @@ pub fn Game.your_view(self) -> YourView {
     computers_order: if is_revealed { @deal.computers } else { none },
     your_coins: @coins(:you),
     computers_coins: @coins(:computer),
+    is_over: @is_over(),
   }
 }
 

@@ -69,8 +69,19 @@ fn score(view: YourView) -> Text {
   "Coins       you {view.your_coins}, computer {view.computers_coins}"
 }
 
-// Describes a turn, given the view just after it.
-pub fn turn(view: YourView, maker: Player, recipe: Recipe, size: Bundle) -> Text {
+// Your move, and what the computer did and said in return.
+pub data Round { yours: Recipe, computers: Recipe?, hunch: Bundle? }
+
+// Describes a round, given the view after it.
+pub fn round(view: YourView, played: Round) -> Text {
+  var text = turn(view, :you, played.yours)
+  if played.computers is some(recipe) { text.add("\n{turn(view, :computer, recipe)}") }
+  if played.hunch is some(order) { text.add("\n{hunch(order)}") }
+  "{text}\n\n{if view.is_over { closing(view) } else { status(view) }}"
+}
+
+fn turn(view: YourView, maker: Player, recipe: Recipe) -> Text {
+  size = recipe.first + recipe.second
   is_double = recipe.first == recipe.second
   parts = if is_double { "{recipe.first}" } else { "{recipe.first} and {recipe.second}" }
   "{action(maker, is_double)} {parts} into {size}.{reward(view, maker, size)}"
@@ -100,7 +111,7 @@ fn reward(view: YourView, maker: Player, size: Bundle) -> Text {
   if size == view.computers_order { "\nThat's the computer's private order! {coins}" } else { "" }
 }
 
-pub fn hunch(order: Bundle) -> Text { "It eyes your bundles. \"Building toward {order}, are we?\"" }
+fn hunch(order: Bundle) -> Text { "It eyes your bundles. \"Building toward {order}, are we?\"" }
 
 // Says which of the orders that you know about the computer could make after you make `size`.
 pub fn preview(view: YourView, size: Bundle) -> Text {
@@ -134,7 +145,7 @@ pub fn refusal(reason: Refusal) -> Text {
   }
 }
 
-pub fn closing(view: YourView) -> Text {
+fn closing(view: YourView) -> Text {
   var lines: List<Text> = ["The last order is served, and the shop closes."]
   if view.computers_order is some(order) and not view.board.has(order) {
     lines.push("The computer never filled its private order, which was {order}.")

@@ -10,7 +10,7 @@ fn last_turn(sizes: [Bundle]) -> Text {
   before = game_after(deal, sizes[..sizes.size - 1])
   size = sizes[sizes.size - 1]
   recipe = before.board.recipe_for(size) else panic("{size} is out of reach")
-  turn(view_after(sizes), before.to_move(), recipe, size)
+  turn(view_after(sizes), before.to_move(), recipe)
 }
 
 test "the status shows the board, the orders that still wait and the coins" {
