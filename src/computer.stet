@@ -26,6 +26,10 @@ pub fn Computer.choose_recipe(edit self, view: ComputerView) -> Recipe {
   proved require any size: Bundle { view.board.can_make(size) }
   claim view.board.accepts(result)
 
+  // The size alone decides how it's made, so the recipe tells you nothing more.
+  claim view.board.recipe_for(result.first + result.second) == result
+  claim @last_hunch == old @last_hunch
+
   size = choose_size(view, @level, edit @rng)
   view.board.recipe_for(size) else panic("the computer chose a size that's out of reach")
 }

@@ -6,6 +6,7 @@ import ./board { Board, Bundle, Recipe, Refusal, largest }
 import ./commands { Move }
 import ./computer { Computer, Level }
 import ./game { Deal, Game, is_one_round }
+import ./guessing
 import ./screen
 
 pub type Duel { game: Game, computer: Computer, has_quit: Bool = false }
@@ -63,7 +64,7 @@ pub fn Duel.answer(edit self, line: [u8]) -> Text {
 
   // The proofs in secrets.stet rest on this.
   claim if commands.parse(line) is some(:make(move)) and is_legal(move, old @game.board) {
-    has_replied(old self, size_of(move), self)
+    has_replied(old self, move, self, result)
   }
 
   // The searches recurse once for each size that they make, so they're never deep.
@@ -97,7 +98,7 @@ fn Duel.play_round(edit self, move: Move) -> Text {
   proved require not @game.is_over()
   claim succeeds == is_legal(move, old @game.board)
   claim if succeeds { is_one_round(old @game, size_of(move), @game) }
-  claim if succeeds { has_replied(old self, size_of(move), self) }
+  claim if succeeds { has_replied(old self, move, self, result) }
   claim if fails { identical(self, old self) }
 
   yours = recipe_of(move, @game.board)

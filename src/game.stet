@@ -195,10 +195,18 @@ pub fn Game.your_view(self) -> YourView {
   }
 }
 
+pub spec fn differ_only_in_computers_order(a: Game, b: Game) -> Bool {
+  a.board == b.board and a.deal.counter == b.deal.counter and a.deal.yours == b.deal.yours
+}
+
+pub spec fn is_computers_order_secret(game: Game) -> Bool {
+  not game.is_over() and not game.board.has(game.deal.computers)
+}
+
 // Until it's made or the game ends, you see just the same whatever the computer's order is.
 pub proof fn computers_order_is_hidden(a: Game, b: Game) {
-  require a.board == b.board, a.deal.counter == b.deal.counter, a.deal.yours == b.deal.yours
-  require not a.is_over(), not a.board.has(a.deal.computers), not b.board.has(b.deal.computers)
+  require differ_only_in_computers_order(a, b)
+  require is_computers_order_secret(a), is_computers_order_secret(b)
 
   claim a.your_view() == b.your_view()
 

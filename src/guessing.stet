@@ -32,6 +32,12 @@ pub fn hunch(view: ComputerView) -> Bundle? {
   if best.chance >= hunch_chance { best.order } else { none }
 }
 
+pub proof fn a_hunch_ignores_its_own_order(a: ComputerView, b: ComputerView) {
+  require a.board == b.board, a.counter == b.counter, a.your_filled_order == b.your_filled_order
+
+  claim hunch(a) == hunch(b)
+}
+
 // The orders that an onlooker would think you might have, if you haven't filled yours.
 fn possible_orders(board: Board, counter: [Bundle]) -> List<Bundle> {
   private_orders(counter).filter(order => maker_of(board, order) != :you)

@@ -1,24 +1,32 @@
-// Proofs that a private order doesn't leak from a duel. Each is about twin duels, which differ in a
-// private order and are given the same line. The game calls none of this.
+// Proofs that a private order doesn't leak from a duel. Each gives the same line to twin duels that
+// differ in that order, and shows that they're still twins afterward. So it holds line after line.
+// The game calls none of this.
 part of duel
 
 // Until you fill your order, the computer makes the same moves, has the same hunches and remembers
-// the same things whatever that order is. The twins end as they began, so this holds line after
-// line.
+// the same things whatever that order is.
 pub fn your_order_stays_hidden(edit a: Duel, edit b: Duel, line: [u8]) -> ProofOnly<Bool> {
   proved require are_alike_to_the_computer(a, b), not a.is_finished()
   claim result
 
   _ = a.answer(line)
   _ = b.answer(line)
-  spec is_hidden = are_yours_unfilled(a.game, b.game)
-  proof if is_hidden
+  spec is_unfilled = are_yours_unfilled(a.game, b.game)
+
+  // The computer gets the same two views: one after your move, and one after its own.
+  proof if is_unfilled
       and commands.parse(line) is some(:make(move))
       and is_legal(move, old a.game.board) {
-    computer_replies_alike(old a, old b, size_of(move), a, b)
+    if after_moving(old a.game, move) is some((_, a_halfway))
+        and after_moving(old b.game, move) is some((_, b_halfway)) {
+      prove are_yours_unfilled(a_halfway, b_halfway)
+      game.your_order_is_hidden(a_halfway, b_halfway)
+      prove a.game.board == b.game.board
+      game.your_order_is_hidden(a.game, b.game)
+    }
   }
 
-  proof_only(are_alike_to_the_computer(a, b) or not is_hidden)
+  proof_only(not is_unfilled or are_alike_to_the_computer(a, b))
 }
 
 spec fn are_yours_unfilled(a: Game, b: Game) -> Bool {
@@ -31,45 +39,90 @@ spec fn are_alike_to_the_computer(a: Duel, b: Duel) -> Bool {
     and a.has_quit == b.has_quit
 }
 
-proof fn computer_replies_alike(a: Duel, b: Duel, size: Bundle, a_after: Duel, b_after: Duel) {
-  require are_alike_to_the_computer(a, b), are_yours_unfilled(a_after.game, b_after.game)
-  require is_one_round(a.game, size, a_after.game), has_replied(a, size, a_after)
-  require is_one_round(b.game, size, b_after.game), has_replied(b, size, b_after)
+// Until the computer's order is made or the game ends, every reply is the same whatever that order
+// is, for as long as the computer makes the same sizes.
+pub fn computers_order_stays_hidden(edit a: Duel, edit b: Duel, line: [u8]) -> ProofOnly<Bool> {
+  proved require are_alike_to_you(a, b), not a.is_finished()
+  claim result
 
-  claim a_after.game.board == b_after.game.board
-  claim identical(a_after.computer, b_after.computer)
+  a_reply = a.answer(line)
+  b_reply = b.answer(line)
+  spec is_secret = game.is_computers_order_secret(a.game)
+    and game.is_computers_order_secret(b.game)
+    and a.game.board == b.game.board
 
-  if after_making(a.game, size) is some(a_halfway)
-      and after_making(b.game, size) is some(b_halfway) {
-    prove are_yours_unfilled(a_halfway, b_halfway)
-    game.your_order_is_hidden(a_halfway, b_halfway)
-    prove a_after.game.board == b_after.game.board
-    game.your_order_is_hidden(a_after.game, b_after.game)
+  proof if is_secret {
+    game.computers_order_is_hidden(a.game, b.game)
+    if commands.parse(line) is some(:make(move)) and is_legal(move, old a.game.board) {
+      rounds_read_alike(old a, old b, move, a, b, a_reply, b_reply)
+    }
   }
+
+  proof_only(not is_secret or (a_reply == b_reply and are_alike_to_you(a, b)))
 }
 
-// The computer's part of a round in which you make `size`, in terms of the views that it's given.
-spec fn has_replied(before: Duel, size: Bundle, after: Duel) -> Bool {
+spec fn are_alike_to_you(a: Duel, b: Duel) -> Bool {
+  game.differ_only_in_computers_order(a.game, b.game)
+    and a.computer.last_hunch == b.computer.last_hunch
+    and a.has_quit == b.has_quit
+}
+
+// A round is told from your view and the hunch, and neither depends on the computer's order.
+proof fn rounds_read_alike(
+  a: Duel,
+  b: Duel,
+  move: Move,
+  a_after: Duel,
+  b_after: Duel,
+  a_reply: Text,
+  b_reply: Text,
+) {
+  require are_alike_to_you(a, b)
+  require game.is_computers_order_secret(a_after.game), game.is_computers_order_secret(b_after.game)
+  require a_after.game.board == b_after.game.board
+  require is_one_round(a.game, size_of(move), a_after.game), has_replied(a, move, a_after, a_reply)
+  require is_one_round(b.game, size_of(move), b_after.game), has_replied(b, move, b_after, b_reply)
+
+  claim a_after.computer.last_hunch == b_after.computer.last_hunch
+  claim a_reply == b_reply
+
+  game.computers_order_is_hidden(a_after.game, b_after.game)
+  guessing.a_hunch_ignores_its_own_order(a_after.game.computer_view(), b_after.game.computer_view())
+}
+
+// What follows your legal move, in terms of the views that the computer and the screen are given.
+spec fn has_replied(before: Duel, move: Move, after: Duel, reply: Text) -> Bool {
   opaque
 
-  halfway = after_making(before.game, size) else return false
-  if halfway.is_over() { return identical(after.computer, before.computer) }
+  (yours, halfway) = after_moving(before.game, move) else return false
+  if halfway.is_over() {
+    return identical(after.computer, before.computer)
+      and reply == told(after.game.your_view(), yours, none, none)
+  }
 
   if not any next: Bundle { halfway.board.can_make(next) } { return false }
   (recipe, chooser) = after_choosing(before.computer, halfway.computer_view()) else return false
   if after.game.board.sizes != halfway.board.sizes + [recipe.first + recipe.second] { return false }
-  if after.game.is_over() { return identical(after.computer, chooser) }
+  if after.game.is_over() {
+    return identical(after.computer, chooser)
+      and reply == told(after.game.your_view(), yours, recipe, none)
+  }
 
-  (_, guesser) = after_guessing(chooser, after.game.computer_view()) else return false
-  identical(after.computer, guesser)
+  (hunch, guesser) = after_guessing(chooser, after.game.computer_view()) else return false
+  identical(after.computer, guesser) and reply == told(after.game.your_view(), yours, recipe, hunch)
+}
+
+fn told(view: game.YourView, yours: Recipe, computers: Recipe?, hunch: Bundle?) -> Text? {
+  screen.round(view, screen.Round { yours, computers, hunch })
 }
 
 // A claim can't make a call that edits its argument, so these three make it on a copy.
-fn after_making(before: Game, size: Bundle) -> Game? {
+fn after_moving(before: Game, move: Move) -> (Recipe, Game)? {
   if before.is_over() { return none }
   var after = copy before
-  _ = after.play(try before.board.recipe_for(size)) catch _ { return none }
-  after
+  recipe = recipe_of(move, before.board) catch _ { return none }
+  _ = after.play(recipe) catch _ { return none }
+  (recipe, after)
 }
 
 fn after_choosing(computer: Computer, view: game.ComputerView) -> (Recipe, Computer)? {
