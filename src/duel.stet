@@ -14,8 +14,12 @@ pub type Duel { game: Game, computer: Computer, has_quit: Bool = false }
   claim @game.is_over() or @game.to_move() == :you
 
 pub fn Duel.new(seed: Int, level: Level) -> Duel {
+  claim result.game.board.sizes == [1] and not result.is_finished()
+
   // The computer starts out with nothing from the deal.
   claim identical(result.computer, Computer.new(level, random.stream(seed, 1)))
+  claim never panics
+  claim terminates
 
   // The computer has its own stream, so that its random numbers don't depend on the deal's.
   var dealer = random.stream(seed, 0)

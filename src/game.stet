@@ -15,8 +15,18 @@ pub data Deal { counter: List<Bundle>, yours: Bundle, computers: Bundle }
   where yours != computers, not counter.has(yours), not counter.has(computers)
 
 pub fn Deal.draw(edit rng: random.Rng) -> Deal {
+  claim result.counter.size == 8
+  claim every at, order in result.counter { 11 + 5 * at <= order <= 15 + 5 * at }
+  claim result.yours >= 31 and result.computers >= 31
+  claim never panics
+
   var counter = List<Bundle>()
   for low in smallest_order..=largest by band_width { counter.push(low + rng.below(band_width)) }
+
+  // Only one order on the counter is from 31 to 35, which leaves at least two sizes free.
+  prove counter.size == 8 and every at, order in counter { 11 + 5 * at <= order <= 15 + 5 * at }
+  spec (free, other_free) = if counter[4] <= 32 { (34, 35) } else { (31, 32) }
+  prove not counter.has(free) and not counter.has(other_free)
 
   // The computer's order is drawn first, so that it doesn't depend on yours.
   computers = rng.choice(private_orders(counter)) else panic("the counter leaves most sizes free")
@@ -27,6 +37,8 @@ pub fn Deal.draw(edit rng: random.Rng) -> Deal {
 
 // Lists the sizes that a private order can have. Both players know this much.
 pub fn private_orders(counter: [Bundle]) -> List<Bundle> {
+  claim every size: Bundle { result.has(size) == (size >= 31 and not counter.has(size)) }
+
   var sizes = List<Bundle>()
   for size in smallest_private_order..=largest {
     if not counter.has(size) { sizes.push(size) }
@@ -143,6 +155,8 @@ pub data ComputerView {
 }
 
 pub fn Game.computer_view(self) -> ComputerView {
+  claim result.your_filled_order == if have_you_filled_yours(self) { @deal.yours } else { none }
+
   ComputerView {
     board: @board,
     counter: @deal.counter,
@@ -180,6 +194,8 @@ pub data YourView {
 }
 
 pub fn Game.your_view(self) -> YourView {
+  claim result.computers_order
+    == if is_computers_order_secret(self) { none } else { @deal.computers }
   claim result.your_coins == earned(@deal, @board.sizes, :you)
   claim result.computers_coins == earned(@deal, @board.sizes, :computer)
 
