@@ -111,3 +111,18 @@ test "all that's printed is the same whatever the computer's order is" {
   deal = Deal.draw(edit rng)
   expect compare_with_twins(deal, each(Level.all), each(deal.yours, deal.computers)) > 0
 }
+
+// The referee in test/whole_games.py takes its orders from this file, and not from what's printed.
+const listed_deals: [u8] = embed "../test/deals.txt"
+
+test "each seed gives the deal that the referee expects" {
+  level = each(Level.all)
+  rows = listed_deals.utf8_lossy().lines()[1..].map(row => "{row}")
+  expect rows.size == 40
+  for seed, row in rows {
+    dealt = Duel.new(seed, level).game
+    view = dealt.your_view()
+    orders = view.counter + [view.own_order, dealt.computer_view().own_order]
+    expect row == "{seed} {orders.map(order => "{order}").join(" ")}"
+  }
+}

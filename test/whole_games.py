@@ -1,65 +1,188 @@
 #!/usr/bin/env python3
-# Plays whole games against the built program, $PROGRAM, a line at a time. It referees each from
-# the printed text alone, keeping its own board and score.
+# Plays whole games against the built program, $PROGRAM, a line at a time. The referee keeps its own
+# board and score, and works out every line that should be printed. It takes the orders from
+# deals.txt, so all that it learns from the output is the computer's moves and hunches.
+import collections
+import functools
 import os
+import pathlib
 import random
 import re
 import subprocess
+from subprocess import PIPE
 
 PROGRAM = os.environ["PROGRAM"]
-TURN = re.compile(r"(You|The computer) (?:pull|fold)s? (\d+)(?: and (\d+))? into (\d+)\.")
+DEALS = pathlib.Path(__file__).with_name("deals.txt")
+COMPUTERS_TURN = re.compile(r"The computer (?:pulls|folds) (\d+)(?: and (\d+))? into ")
+HUNCH = re.compile(r'It eyes your bundles\. "Building toward (\d+), are we\?"')
+YOU, COMPUTER = "you", "the computer"
+
+# Counts each kind of line, to show at the end that the games reached them all.
+seen = collections.Counter()
+
+
+def in_reach(made):
+    return {a + b for a in made for b in made if a + b <= 50} - made
+
+
+def can_make_within(made, steps, target, above=0):
+    if target in made:
+        return True
+    if steps == 0 or max(size for size in made if size < target) << steps < target:
+        return False
+    rising = (size for size in in_reach(made) if above < size <= target)
+    return any(can_make_within(made | {size}, steps - 1, target, size) for size in rising)
+
+
+@functools.cache
+def steps_to(made, target):
+    return next(steps for steps in range(50) if can_make_within(made, steps, target))
+
+
+class Referee:
+    def __init__(self, counter, yours, computers):
+        self.counter, self.yours, self.computers = counter, yours, computers
+        self.made = frozenset([1])
+        self.coins = {YOU: 0, COMPUTER: 0}
+        self.last_hunch, self.have_you_filled_yours = None, False
+
+    def is_over(self):
+        return self.made.issuperset(self.counter)
+
+    def waiting(self):
+        return [order for order in self.counter + [self.yours] if order not in self.made]
+
+    def label(self, order):
+        return f"private {order}" if order == self.yours else str(order)
+
+    def turn(self, maker, first, second):
+        size = first + second
+        assert first in self.made and second in self.made and size in in_reach(self.made)
+        self.made |= {size}
+
+        who, verb_ending = ("You", "") if maker == YOU else ("The computer", "s")
+        if first == second:
+            line = f"{who} pull{verb_ending} {first} into {size}."
+        else:
+            line = f"{who} fold{verb_ending} {first} and {second} into {size}."
+
+        pay = f"{size} coins to {maker}."
+        if size in self.counter:
+            kind, lines = "public", [f"{line} Served! {pay}"]
+        elif size == self.computers:
+            kind, lines = "computer's", [line, f"That's the computer's private order! {pay}"]
+        elif size == self.yours and maker == YOU:
+            kind, lines = "yours", [line, f"That's your private order! {pay}"]
+            self.have_you_filled_yours = True
+        elif size == self.yours:
+            kind, lines = "yours", [line, f"That was your private order! {pay} It isn't told."]
+        else:
+            return [line]
+
+        seen[kind, maker] += 1
+        self.coins[maker] += size
+        return lines
+
+    def hunch(self, order):
+        assert 31 <= order <= 50 and order not in self.counter and order not in self.made
+        assert order != self.last_hunch and not self.have_you_filled_yours
+        self.last_hunch = order
+        seen["hunch"] += 1
+        return [f'It eyes your bundles. "Building toward {order}, are we?"']
+
+    def status(self):
+        reach = in_reach(self.made)
+        cells = [
+            f"[{size}]" if size in self.made else f"{size} " if size in reach else ". "
+            for size in range(1, 51)
+        ]
+        rows = [cells[at:at + 10] for at in range(0, 50, 10)]
+        grid = ["".join(cell.rjust(5) for cell in row).rstrip() for row in rows]
+
+        orders, steps = "Orders    ", "Steps away"
+        for order in self.waiting():
+            orders += "  " + self.label(order)
+            steps += "  " + str(steps_to(self.made, order)).rjust(len(self.label(order)))
+        coins = f"Coins       you {self.coins[YOU]}, computer {self.coins[COMPUTER]}"
+        return grid + ["", orders, steps, coins]
+
+    def closing(self):
+        lines = ["The last order is served, and the shop closes."]
+        if self.computers not in self.made:
+            seen["unfilled"] += 1
+            lines += [f"The computer never filled its private order, which was {self.computers}."]
+
+        you, computer = self.coins[YOU], self.coins[COMPUTER]
+        if you > computer:
+            seen["win"] += 1
+            return lines + [f"You win, by {you} coins to {computer}!"]
+        if you < computer:
+            seen["loss"] += 1
+            return lines + [f"The computer wins, by {computer} coins to {you}."]
+        return lines + [f"It's a draw, at {you} coins each."]
+
+    # The lines that should answer your move, given the move and the hunch that `reply` has.
+    def round(self, first, second, reply):
+        lines = self.turn(YOU, first, second)
+        if not self.is_over():
+            turn = COMPUTERS_TURN.match(reply[len(lines)])
+            assert turn, reply
+            lines += self.turn(COMPUTER, int(turn[1]), int(turn[2] or turn[1]))
+        if not self.is_over() and (hunch := HUNCH.match(reply[len(lines)])):
+            lines += self.hunch(int(hunch[1]))
+        return lines + [""] + (self.closing() if self.is_over() else self.status())
 
 
 def read_reply(game):
-    reply = ""
+    lines = []
     for line in game.stdout:
         if line == "Your move?\n":
             break
-        reply += line
-    return reply
+        lines.append(line.removesuffix("\n"))
+    return lines
 
 
-def referee(seed, level):
+def ask(game, line):
+    print(line, file=game.stdin, flush=True)
+    return read_reply(game)
+
+
+def expect_lines(reply, expected):
+    assert reply == expected, "\n".join(["expected:", *expected, "got:", *reply])
+
+
+# Half the time you take an order that's in reach, and otherwise any move.
+def choose_move(referee, rng):
+    sizes = in_reach(referee.made)
+    if rng.random() < 0.5:
+        sizes = sizes.intersection(referee.waiting()) or sizes
+    made = sorted(referee.made)
+    return rng.choice([(a, b) for a in made for b in made if a + b in sizes])
+
+
+def play(seed, level, referee):
     rng = random.Random(seed)
     command = [PROGRAM, "--seed", str(seed), "--level", level]
-    game = subprocess.Popen(command, stdin=subprocess.PIPE, stdout=subprocess.PIPE, text=True)
-    counter, yours = re.search(r"Orders([ \d]+)private (\d+)", read_reply(game)).groups()
-    counter = {int(order) for order in counter.split()}
-    makers, last_maker, computers = {1: None}, "The computer", None
+    with subprocess.Popen(command, stdin=PIPE, stdout=PIPE, text=True) as game:
+        title = f"Pull, Fold and Serve: game {seed}, against the {level}"
+        opening = read_reply(game)
+        expect_lines(opening, [title, "", *ask(game, "help"), "", *referee.status()])
 
-    while not counter <= makers.keys():
-        moves = [(a, b) for a in makers for b in makers if a + b <= 50 and a + b not in makers]
-        print("%d+%d" % rng.choice(moves), file=game.stdin, flush=True)
-        reply = read_reply(game)
-        turns = list(TURN.finditer(reply))
-        assert turns, reply
-        for turn in turns:
-            maker, first, second, size = turn[1], int(turn[2]), int(turn[3] or turn[2]), int(turn[4])
-            assert maker != last_maker and not counter <= makers.keys(), reply
-            assert first in makers and second in makers and first + second == size, reply
-            assert size not in makers, reply
-            makers[size], last_maker = maker, maker
-            if reply[turn.end():].startswith("\nThat's the computer's private order"):
-                assert computers is None, reply
-                computers = size
+        while not referee.is_over():
+            first, second = choose_move(referee, rng)
+            reply = ask(game, f"{first}+{second}")
+            expect_lines(reply, referee.round(first, second, reply))
 
-    orders = counter | {int(yours), computers}
-    you, computer = (
-        sum(size for size in orders if makers.get(size) == maker) for maker in ["You", "The computer"]
-    )
-    if you > computer:
-        verdict = f"You win, by {you} coins to {computer}!"
-    elif you < computer:
-        verdict = f"The computer wins, by {computer} coins to {you}."
-    else:
-        verdict = f"It's a draw, at {you} coins each."
-    assert reply.splitlines()[-1] == verdict, reply
-    assert game.wait() == 0
+    assert game.returncode == 0
 
 
 for level in ["apprentice", "cook", "master"]:
-    for seed in range(40):
-        referee(seed, level)
+    for deal in DEALS.read_text().splitlines()[1:]:
+        seed, *counter, yours, computers = map(int, deal.split())
+        play(seed, level, Referee(counter, yours, computers))
+
+rewards = {(kind, maker) for kind in ["public", "yours", "computer's"] for maker in [YOU, COMPUTER]}
+assert seen.keys() == rewards | {"hunch", "unfilled", "win", "loss"}, seen
 
 # A huge line is just another typo.
 flood = subprocess.run([PROGRAM], input="1 " * 5_000_000 + "\n2\n", capture_output=True, text=True)
