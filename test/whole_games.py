@@ -121,6 +121,36 @@ class Referee:
             return lines + [f"The computer wins, by {computer} coins to {you}."]
         return lines + [f"It's a draw, at {you} coins each."]
 
+    # Why you can't make `size`, or none if you can.
+    def refusal(self, size):
+        if size > 50:
+            return [f"{size} is too thick to lift. The largest bundle is 50."]
+        if size in self.made:
+            return [f"{size} has been made already."]
+        if size not in in_reach(self.made):
+            return [f"No two sizes on the board add up to {size}."]
+        return None
+
+    def preview(self, size):
+        reach = in_reach(self.made | {size})
+        exposed = " or ".join(self.label(order) for order in self.waiting() if order in reach)
+        if exposed:
+            return [f"After {size}, the computer could make {exposed}."]
+        return [f"After {size}, no order that you know of is within reach."]
+
+    # Any shortest chain will do, so this plays out the one that `reply` has.
+    def plan(self, target, reply):
+        if target in self.made:
+            return self.refusal(target)
+
+        made, chain = self.made, reply[0].partition(": ")[2].removesuffix(".")
+        for size in map(int, chain.split(", ")):
+            assert size in in_reach(made), reply
+            made |= {size}
+        steps = steps_to(self.made, target)
+        assert target in made and len(made) == len(self.made) + steps, reply
+        return [f"{target} takes {steps} step{'' if steps == 1 else 's'}: {chain}."]
+
     # The lines that should answer your move, given the move and the hunch that `reply` has.
     def round(self, first, second, reply):
         lines = self.turn(YOU, first, second)
@@ -160,6 +190,26 @@ def choose_move(referee, rng):
     return rng.choice([(a, b) for a in made for b in made if a + b in sizes])
 
 
+# Types one of each kind of line that should cost no turn.
+def dawdle(game, referee, rng):
+    size, target = rng.randint(-1, 55), rng.randint(1, 50)
+    expect_lines(ask(game, f"try {size}"), referee.refusal(size) or referee.preview(size))
+    if referee.refusal(size):
+        expect_lines(ask(game, str(size)), referee.refusal(size))
+    if size not in referee.made:
+        expect_lines(ask(game, f"fold 1 {size}"), [f"{size} isn't on the board."])
+    elif referee.refusal(2 * size):
+        expect_lines(ask(game, f"pull {size}"), referee.refusal(2 * size))
+
+    for line, goal in [("plan", referee.yours), (f"plan {target}", target)]:
+        reply = ask(game, line)
+        expect_lines(reply, referee.plan(goal, reply))
+
+    typo = rng.choice(["1+", "1+1+1", "pull", "try", "plan 51", "noodle 2"])
+    expect_lines(ask(game, typo), ["Type a sum such as 1+1, a size such as 2, or help."])
+    expect_lines(ask(game, rng.choice(["", "board"])), referee.status())
+
+
 def play(seed, level, referee):
     rng = random.Random(seed)
     command = [PROGRAM, "--seed", str(seed), "--level", level]
@@ -169,8 +219,9 @@ def play(seed, level, referee):
         expect_lines(opening, [title, "", *ask(game, "help"), "", *referee.status()])
 
         while not referee.is_over():
+            dawdle(game, referee, rng)
             first, second = choose_move(referee, rng)
-            reply = ask(game, f"{first}+{second}")
+            reply = ask(game, rng.choice(["{}+{}", "{} {}", "fold {} {}"]).format(first, second))
             expect_lines(reply, referee.round(first, second, reply))
 
     assert game.returncode == 0
