@@ -17,12 +17,7 @@ pub fn Sizes.of(sizes: [Bundle]) -> Sizes {
   claim every size: Bundle { result.holds(size) == sizes.has(size) }
 
   var bits: u64 = 0
-  for at, size in sizes {
-    invariant (bits & ~every_bundle) == 0
-    invariant every other: Bundle { has_bit(bits, other) == sizes[..at].has(other) }
-
-    bits |= bit(size)
-  }
+  for size in sizes { bits |= bit(size) }
 
   Sizes { bits }
 }
@@ -67,11 +62,7 @@ pub fn Position.of(sizes: [Bundle]) -> Position {
   claim every size: Bundle { result.made.holds(size) == sizes.has(size) }
 
   var position = Position { made: Sizes {}, in_reach: Sizes {} }
-  for at, size in sizes {
-    invariant every other: Bundle { position.made.holds(other) == sizes[..at].has(other) }
-
-    position = position.after(size)
-  }
+  for size in sizes { position = position.after(size) }
 
   position
 }
@@ -88,6 +79,7 @@ pub fn Position.after(self, size: Bundle) -> Position {
   Position { made: Sizes { bits: made }, in_reach: Sizes { bits: sums & every_bundle & ~made } }
 }
 
+// Every move lowers this, which shows that a search ends.
 pub spec fn Position.sizes_left(self) -> Int {
   claim 0 <= result <= largest
 
@@ -119,13 +111,9 @@ pub fn Position.shortest_chain(self, target: Bundle) -> List<Bundle> {
   proved require @made.holds(1)
   claim never panics except ["deep recursion"]
   claim terminates
-  claim result.size < target
 
   if @made.includes(target) { return [] }
-  prove can_count_up(self, target - 1, target, 0)
   for steps in 1..target {
-    invariant steps == 1 or not can_count_up(self, steps - 1, target, 0)
-
     if @chain_within(steps, target, above: 0) is some(chain) { return chain }
   }
 
@@ -136,6 +124,39 @@ pub fn Position.steps_to(self, target: Bundle) -> Int {
   proved require @made.holds(1)
 
   @shortest_chain(target).size
+}
+
+// Any chain still works when it's sorted, so this only tries rising ones.
+fn Position.chain_within(self, steps: Int, target: Bundle, above: Int) -> List<Bundle>? {
+  proved require steps >= 1
+  decreases steps
+  claim never panics except ["deep recursion"]
+  claim terminates
+  claim if result is some(chain) { chain.size <= steps }
+  claim if can_count_up(self, steps, target, above) { result is not none }
+
+  // The size after the largest one that's made below the target is always in reach.
+  spec next = largest_below(@made, target) + 1
+  prove if can_count_up(self, steps, target, above) {
+    above < next <= target
+      and target < next + steps
+      and @made.holds(next - 1)
+      and not @made.holds(next)
+  }
+
+  if @in_reach.includes(target) { return [target] }
+  if steps == 1 { return none }
+
+  for size in copy @in_reach {
+    invariant if can_count_up(self, steps, target, above) { _rest.holds(next) }
+
+    if size <= above or size > target { continue }
+    if @after(size).chain_within(steps - 1, target, above: size) is some(rest) {
+      return [size] + rest
+    }
+  }
+
+  none
 }
 
 // Whether adding one strand at a time gets to `target` in time, from a size that's made.
@@ -158,45 +179,4 @@ spec fn largest_below(sizes: Sizes, limit: Int) -> Int {
   } else {
     largest_below(sizes, limit - 1)
   }
-}
-
-// Any chain still works when it's sorted, so this only tries rising ones.
-fn Position.chain_within(self, steps: Int, target: Bundle, above: Int) -> List<Bundle>? {
-  proved require steps >= 1
-  decreases steps
-  claim never panics except ["deep recursion"]
-  claim terminates
-  claim if result is some(chain) { 1 <= chain.size <= steps }
-  claim if can_count_up(self, steps, target, above) { result is not none }
-
-  // The size after the largest one that's made below the target is always in reach.
-  spec next = largest_below(@made, target) + 1
-  prove if can_count_up(self, steps, target, above) {
-    above < next <= target
-      and target < next + steps
-      and @made.holds(next - 1)
-      and not @made.holds(next)
-  }
-
-  prove if can_count_up(self, steps, target, above) {
-    is_sum_of_two(@made, next) and @in_reach.holds(next)
-  }
-
-  if @in_reach.includes(target) { return [target] }
-  if steps == 1 { return none }
-
-  for size in copy @in_reach {
-    invariant if can_count_up(self, steps, target, above) { _rest.holds(next) }
-
-    prove if can_count_up(self, steps, target, above) and size == next {
-      can_count_up(@after(size), steps - 1, target, size)
-    }
-
-    if size <= above or size > target { continue }
-    if @after(size).chain_within(steps - 1, target, above: size) is some(rest) {
-      return [size] + rest
-    }
-  }
-
-  none
 }

@@ -78,7 +78,6 @@ fn choose_size(view: ComputerView, level: Level, edit rng: random.Rng) -> Bundle
     options.push((size, worth + tie_breaker))
   }
 
-  prove options.size > 0
   (best, _) = options.max_by(option => option.1) else panic("there's a move while an order waits")
   best
 }

@@ -255,6 +255,11 @@ proof fn there_is_a_gap(board: Board, missing: Bundle) {
   require not board.has(missing)
 
   claim any size in board.sizes { size < largest and not board.has(size + 1) }
+  claim any size: Bundle { board.can_make(size) }
 
-  if not board.has(missing - 1) { there_is_a_gap(board, missing - 1) }
+  if board.has(missing - 1) {
+    prove board.can_make(missing)
+  } else {
+    there_is_a_gap(board, missing - 1)
+  }
 }

@@ -87,7 +87,28 @@ proof fn rounds_read_alike(
   claim a_reply == b_reply
 
   game.computers_order_is_hidden(a_after.game, b_after.game)
-  guessing.a_hunch_ignores_its_own_order(a_after.game.computer_view(), b_after.game.computer_view())
+
+  // The two views differ only in the computer's own order.
+  spec (a_view, b_view) = (a_after.game.computer_view(), b_after.game.computer_view())
+  prove a_view.your_filled_order == b_view.your_filled_order
+  guessing.a_hunch_ignores_its_own_order(a_view, b_view)
+
+  // Both players use the same recipes in both twins, and the computer says the same hunch.
+  prove not a_after.game.is_over() and not b_after.game.is_over()
+  if after_moving(a.game, move) is some((a_yours, a_halfway))
+      and after_moving(b.game, move) is some((b_yours, b_halfway)) {
+    prove a_yours == b_yours and a_halfway.board == b_halfway.board
+    prove not a_halfway.is_over() and not b_halfway.is_over()
+    prove any next: Bundle { a_halfway.board.can_make(next) }
+    if after_choosing(a.computer, a_halfway.computer_view()) is some((a_recipe, a_chooser))
+        and after_choosing(b.computer, b_halfway.computer_view()) is some((b_recipe, b_chooser)) {
+      prove a_recipe == b_recipe
+      if after_guessing(a_chooser, a_view) is some((a_hunch, _))
+          and after_guessing(b_chooser, b_view) is some((b_hunch, _)) {
+        prove a_hunch == b_hunch
+      }
+    }
+  }
 }
 
 // What follows your legal move, in terms of the views that the computer and the screen are given.
