@@ -24,6 +24,7 @@ SPEC.md is silent on these, so each has a chosen answer that the owner may want 
 - A private order is from 31 to 50, and differs from every other order. The computer knows that much.
 - A private order pays like any other, and one that's unfilled when the shop closes pays nothing.
 - You're told at once if you make the computer's private order.
+- The computer doesn't say the same hunch twice in a row, and says none once you've filled your order.
 - Equal coins are a draw.
 - The same seed, level and moves give the same game.
-- An empty line shows the board. The end of the input quits, and the exit code is 0 whoever wins.
+- An empty line shows the board. The end of the input quits, and the exit code is 0 whoever wins. It's 1 if the input can't be read, and 2 for a wrong option.

@@ -84,6 +84,7 @@ fn compare_with_twins(deal: Deal, level: Level, target: Bundle) -> Int {
     move = Position.of(board.sizes).shortest_chain(target).first() else legal_moves(board)[0]
     answers = questions(target).map(line => duel.answer(line))
     reply = duel.answer("{move}")
+    expect duel.game.board.has(move)
 
     for other in game.private_orders(deal.counter) {
       if deal.has_order(other) or board.has(other) { continue }

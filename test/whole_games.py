@@ -238,3 +238,8 @@ assert seen.keys() == rewards | {"hunch", "unfilled", "win", "loss"}, seen
 # A huge line is just another typo.
 flood = subprocess.run([PROGRAM], input="1 " * 5_000_000 + "\n2\n", capture_output=True, text=True)
 assert flood.returncode == 0 and "You pull 1 into 2." in flood.stdout, flood.stderr
+
+# Input that can't be read is an error, and not a reason to ask again forever.
+folder = os.open(".", os.O_RDONLY)
+unreadable = subprocess.run([PROGRAM], stdin=folder, capture_output=True, text=True, timeout=60)
+assert unreadable.returncode == 1 and unreadable.stderr.startswith("noodles: "), unreadable
