@@ -35,16 +35,26 @@ A size in brackets is made, and a bare one is within reach. This is game 7 again
     Coins       you 0, computer 0
 
 ## What's proved
+**The board and the orders**
 - Every new size is the sum of two sizes already on the board, and none is made twice. Every such sum that is new and at most 50 is accepted.
 - A turn earns coins only if it makes an order's exact number. They go to the player who made it, a coin a strand.
-- Until you fill your private order, the view of the game that the computer is given is the same whatever that order is, even if the computer has made that number.
-- Until someone makes the computer's private order or the game ends, your view is the same whatever that order is.
-- A move that's refused leaves the game as it was, so it's still your turn.
+- Every deal has one public order in each run of five sizes from 11 to 50, and two private ones from 31 up that differ from all the others.
 - No turn is taken once the counter is empty, and until then there's always a legal move.
 
-## What's only tested
-- That the computer's moves and hunches come from its view alone, and the printed text from yours. Twin games that differ only in your order get the same moves from the computer.
-- Reading commands, so that a typo costs no turn, and all that's printed, including who won. A script referees 120 whole games from the text.
-- The deal, the shortest chains, the guessing, and how strong each level is.
+**Your turn**
+- Whenever you're asked for a line, it's your turn.
+- A line that's read as a legal move makes that size. The computer then makes exactly one legal move, unless you served the last order.
+- A line that's read as anything else leaves the whole duel as it was, down to the computer's random numbers. That covers a typo, a refused move, `try`, `plan`, `board` and `help`. All that `quit` does is end the duel.
+- A move's first word has to be a number, `pull` or `fold`. Splitting the line into words, and which numbers a move takes from them, are only tested.
+- Dealing, drawing the board and answering a line never crash or loop forever, given enough memory and stack. In particular, the computer always finds a legal move, since the sizes that it considers are exactly the legal ones.
 
-That the computer's move is legal is checked on every turn, by the same code as yours.
+**The private orders** (src/secrets.stet)
+- Until you fill your order, the computer's moves, its hunches and all that it remembers are the same whatever that order is, even if the computer has made that number. The deal and the computer's random numbers do come from one seed, and the proof doesn't say that one couldn't be worked out from the other.
+- Until someone makes the computer's order or the game ends, the reply to every line is the same whatever that order is, hunches included, as long as the computer makes the same sizes. It builds toward its order, so its moves can still give that away.
+
+The proofs stop at the reply to a line. They leave out src/main.stet, which reads the options and your lines, and prints the title, the opening board and each reply.
+
+## What's only tested
+- That what's printed is right, including who won. A script referees 120 whole games through the built program. It's given the orders beforehand, and checks every turn, reward, board, distance, running score and verdict, and the replies to typos, refused moves, `try` and `plan`.
+- That a plan can be played and is a shortest one, how well the computer guesses, and how strong each level is.
+- The options, the exit codes, and that a seed gives the same game again.
