@@ -41,6 +41,13 @@ test "trying and planning cost no turn, and don't give the computer's order away
   expect duel.game.board.sizes == [1, 2, 4, 8, 12, 24, 32]
 }
 
+test "trying the last order says that the shop would close" {
+  deal = Deal { counter: [12, 20, 21, 28, 33, 36, 41, 49], yours: 46, computers: 38 }
+  sizes: List<Bundle> = [2, 3, 5, 8, 11, 12, 20, 28, 36, 41, 49, 33]
+  var duel = Duel { ..duel_with(deal, :cook), game: game_after(deal, sizes) }
+  expect duel.answer("try 21") == "After 21, the shop would close."
+}
+
 test "the computer doesn't move after you close the shop" {
   var duel = duel_with(Deal { counter: [2], yours: 33, computers: 40 }, :cook)
   expect duel.answer("2").ends_with("You win, by 2 coins to 0!")
