@@ -1,4 +1,5 @@
 // Ways to set up a position, for the other tests.
+import random
 import ./board { Board, Bundle, largest }
 import ./game { Deal, Game }
 
@@ -32,6 +33,30 @@ pub fn game_after(deal: Deal, sizes: [Bundle]) -> Game {
   var game = Game.new(deal)
   for size in sizes { make(edit game, size) }
   game
+}
+
+pub fn after(game: Game, size: Bundle) -> Game {
+  var next = copy game
+  make(edit next, size)
+  next
+}
+
+// Every position of a game of random moves, before the shop closes. The counter has at most three
+// orders, so that the end often comes while the board is still sparse.
+pub fn short_game(seed: Int) -> List<Game> {
+  var rng = random.new(seed)
+  dealt = Deal.draw(edit rng)
+  var counter = copy dealt.counter
+  rng.shuffle(edit counter)
+  counter.truncate(1 + rng.below(3))
+
+  var game = Game.new(Deal { ..dealt, counter }), positions = List<Game>()
+  while not game.is_over() {
+    positions.push(game)
+    make(edit game, rng.choice(legal_moves(game.board)) else panic("there's always a move"))
+  }
+
+  positions
 }
 
 pub fn legal_moves(board: Board) -> List<Bundle> {

@@ -1,5 +1,5 @@
 import ./game { Deal }
-import ./helpers { game_after }
+import ./helpers { after, game_after, legal_moves, short_game }
 
 const deal = Deal { counter: [12, 18], yours: 33, computers: 40 }
 
@@ -53,4 +53,22 @@ test "the closing names the winner, and the computer's order if it's unfilled" {
   even = Deal { counter: [3, 5, 8], yours: 33, computers: 40 }
   expect closing(game_after(even, [2, 3, 4, 5, 8]).your_view())
     .ends_with("It's a draw, at 8 coins each.")
+}
+
+fn numbers_in(text: Str) -> List<Int> {
+  text.words().filter_map(word => word.trim_chars(ascii_set(",.")).to_int())
+}
+
+test "a preview names just the orders that the game would then let the computer make" (seed: u32) {
+  for game in short_game(seed) {
+    view = game.your_view()
+    for size in legal_moves(game.board) {
+      next = after(game, size)
+      replies = if next.is_over() { [] } else { legal_moves(next.board) }
+      exposed = (view.counter + [view.own_order]).filter(order => replies.has(order))
+      text = preview(view, size)
+      expect numbers_in(text)[1..] == exposed.map(order => Int(order))
+      expect text.contains("the shop would close") == next.is_over()
+    }
+  }
 }

@@ -132,6 +132,10 @@ class Referee:
         return None
 
     def preview(self, size):
+        if self.made.union([size]).issuperset(self.counter):
+            seen["closing try"] += 1
+            return [f"After {size}, the shop would close."]
+
         reach = in_reach(self.made | {size})
         exposed = " or ".join(self.label(order) for order in self.waiting() if order in reach)
         if exposed:
@@ -221,6 +225,7 @@ def play(seed, level, referee):
         while not referee.is_over():
             dawdle(game, referee, rng)
             first, second = choose_move(referee, rng)
+            expect_lines(ask(game, f"try {first}+{second}"), referee.preview(first + second))
             reply = ask(game, rng.choice(["{}+{}", "{} {}", "fold {} {}"]).format(first, second))
             expect_lines(reply, referee.round(first, second, reply))
 
@@ -233,7 +238,7 @@ for level in ["apprentice", "cook", "master"]:
         play(seed, level, Referee(counter, yours, computers))
 
 rewards = {(kind, maker) for kind in ["public", "yours", "computer's"] for maker in [YOU, COMPUTER]}
-assert seen.keys() == rewards | {"hunch", "unfilled", "win", "loss"}, seen
+assert seen.keys() == rewards | {"hunch", "closing try", "unfilled", "win", "loss"}, seen
 
 # A huge line is just another typo.
 flood = subprocess.run([PROGRAM], input="1 " * 5_000_000 + "\n2\n", capture_output=True, text=True)
