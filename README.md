@@ -15,7 +15,7 @@ Eight orders wait on the counter, and whoever makes one's exact number earns a c
 | `4+2` or `fold 4 2` | add two sizes |
 | `4+4` or `pull 4` | double a size |
 | `6` | make a size from any two that add up to it |
-| `try 6` | see which orders that move would leave within reach |
+| `try 6` | see which orders that move would leave within reach, or that it would close the shop |
 | `plan` or `plan 23` | find a shortest way to your private order, or to any size |
 | `board`, `help`, `quit` | show the board, show the rules, or leave |
 

@@ -79,6 +79,9 @@ pub fn Position.after(self, size: Bundle) -> Position {
   Position { made: Sizes { bits: made }, in_reach: Sizes { bits: sums & every_bundle & ~made } }
 }
 
+// Whether every order on `counter` is served. Nobody moves after that, whatever is in reach.
+pub fn Position.is_closed(self, counter: Sizes) -> Bool { counter.except(@made).is_empty() }
+
 // Every move lowers this, which shows that a search ends.
 pub spec fn Position.sizes_left(self) -> Int {
   claim 0 <= result <= largest

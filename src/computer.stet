@@ -150,7 +150,7 @@ fn best_lead(position: Position, counter: Sizes, turns_ahead: Int, low: Int, hig
   claim never panics except ["deep recursion"]
   claim terminates
 
-  if counter.except(position.made).is_empty() { return 0 }
+  if position.is_closed(counter) { return 0 }
 
   // Past the last full turn, a player either serves an order or is assumed to have a harmless move.
   is_last = turns_ahead <= 0

@@ -115,8 +115,10 @@ fn hunch(order: Bundle) -> Text { "It eyes your bundles. \"Building toward {orde
 
 // Says which of the orders that you know about the computer could make after you make `size`.
 pub fn preview(view: YourView, size: Bundle) -> Text {
-  in_reach = Position.of(view.board.sizes).after(size).in_reach
-  exposed = (view.counter + [view.own_order]).filter(order => in_reach.includes(order))
+  next = Position.of(view.board.sizes).after(size)
+  if next.is_closed(Sizes.of(view.counter)) { return "After {size}, the shop would close." }
+
+  exposed = (view.counter + [view.own_order]).filter(order => next.in_reach.includes(order))
   if exposed.is_empty() {
     return "After {size}, no order that you know of is within reach."
   }
