@@ -48,6 +48,13 @@ test "trying the last order says that the shop would close" {
   expect duel.answer("try 21") == "After 21, the shop would close."
 }
 
+test "a plan goes around the last order" {
+  deal = Deal { counter: [13, 16, 25, 29, 32, 40, 45, 48], yours: 46, computers: 36 }
+  sizes: List<Bundle> = [2, 4, 8, 10, 16, 32, 48, 40, 9, 25, 29, 45]
+  var duel = Duel { ..duel_with(deal, :cook), game: game_after(deal, sizes) }
+  expect duel.answer("plan 23") == "23 takes 2 steps: 14, 23."
+}
+
 test "the computer doesn't move after you close the shop" {
   var duel = duel_with(Deal { counter: [2], yours: 33, computers: 40 }, :cook)
   expect duel.answer("2").ends_with("You win, by 2 coins to 0!")
