@@ -42,11 +42,15 @@ pub fn after(game: Game, size: Bundle) -> Game {
 }
 
 // Every position of a game of random moves, before the shop closes. The counter has at most three
-// orders, so that the end often comes while the board is still sparse.
+// orders, which may be as small as 3, so that the end often comes while the board is still sparse.
 pub fn short_game(seed: Int) -> List<Game> {
   var rng = random.new(seed)
   dealt = Deal.draw(edit rng)
-  var counter = copy dealt.counter
+  var counter = List<Bundle>()
+  for size in 3..=5 + rng.below(largest - 4) {
+    if size != dealt.yours and size != dealt.computers { counter.push(size) }
+  }
+
   rng.shuffle(edit counter)
   counter.truncate(1 + rng.below(3))
 

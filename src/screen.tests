@@ -1,5 +1,5 @@
-import ./game { Deal }
-import ./helpers { after, game_after, legal_moves, short_game }
+import ./game { Deal, Game }
+import ./helpers { after, game_after, legal_moves, make, short_game }
 
 const deal = Deal { counter: [12, 18], yours: 33, computers: 40 }
 
@@ -69,6 +69,34 @@ test "a preview names just the orders that the game would then let the computer 
       text = preview(view, size)
       expect numbers_in(text)[1..] == exposed.map(order => Int(order))
       expect text.contains("the shop would close") == next.is_over()
+    }
+  }
+}
+
+fn can_make_within(game: Game, steps: Int, target: Bundle) -> Bool {
+  if steps == 0 or game.is_over() { return false }
+  moves = legal_moves(game.board)
+  moves.has(target)
+    or (steps > 1 and moves.any(size => can_make_within(after(game, size), steps - 1, target)))
+}
+
+// The end of a game is where the shop could close in the middle of a plan.
+test "the game lets you play a plan to its end, and has no shorter way" (seed: u32) {
+  for game in short_game(seed).last_items(2) {
+    view = game.your_view()
+    for target in 1..=largest {
+      if game.board.has(target) { continue }
+      numbers = numbers_in(plan(view, target))
+      steps = numbers[1]
+      var played = copy game
+      for size in numbers[2..] {
+        expect not played.is_over()
+        make(edit played, size)
+      }
+
+      expect played.board.has(target) and played.board.sizes.size == game.board.sizes.size + steps
+      expect not can_make_within(game, min(steps - 1, 2), target)
+      if target == view.own_order { expect numbers_in(status(view).lines()[7]).last() == steps }
     }
   }
 }

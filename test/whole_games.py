@@ -25,18 +25,20 @@ def in_reach(made):
     return {a + b for a in made for b in made if a + b <= 50} - made
 
 
-def can_make_within(made, steps, target, above=0):
+def can_make_within(made, counter, steps, target, above=0):
     if target in made:
         return True
+    if made.issuperset(counter):
+        return False
     if steps == 0 or max(size for size in made if size < target) << steps < target:
         return False
     rising = (size for size in in_reach(made) if above < size <= target)
-    return any(can_make_within(made | {size}, steps - 1, target, size) for size in rising)
+    return any(can_make_within(made | {size}, counter, steps - 1, target, size) for size in rising)
 
 
 @functools.cache
-def steps_to(made, target):
-    return next(steps for steps in range(50) if can_make_within(made, steps, target))
+def steps_to(made, counter, target):
+    return next(steps for steps in range(50) if can_make_within(made, counter, steps, target))
 
 
 class Referee:
@@ -51,6 +53,9 @@ class Referee:
 
     def waiting(self):
         return [order for order in self.counter + [self.yours] if order not in self.made]
+
+    def steps_to(self, target):
+        return steps_to(self.made, tuple(self.counter), target)
 
     def label(self, order):
         return f"private {order}" if order == self.yours else str(order)
@@ -102,7 +107,7 @@ class Referee:
         orders, steps = "Orders    ", "Steps away"
         for order in self.waiting():
             orders += "  " + self.label(order)
-            steps += "  " + str(steps_to(self.made, order)).rjust(len(self.label(order)))
+            steps += "  " + str(self.steps_to(order)).rjust(len(self.label(order)))
         coins = f"Coins       you {self.coins[YOU]}, computer {self.coins[COMPUTER]}"
         return grid + ["", orders, steps, coins]
 
@@ -149,9 +154,9 @@ class Referee:
 
         made, chain = self.made, reply[0].partition(": ")[2].removesuffix(".")
         for size in map(int, chain.split(", ")):
-            assert size in in_reach(made), reply
+            assert size in in_reach(made) and not made.issuperset(self.counter), reply
             made |= {size}
-        steps = steps_to(self.made, target)
+        steps = self.steps_to(target)
         assert target in made and len(made) == len(self.made) + steps, reply
         return [f"{target} takes {steps} step{'' if steps == 1 else 's'}: {chain}."]
 
