@@ -24,6 +24,7 @@ SPEC.md is silent on these, so each has a chosen answer that the owner may want 
 - A private order is from 31 to 50, and differs from every other order. The computer knows that much.
 - A private order pays like any other, and one that's unfilled when the shop closes pays nothing.
 - You're told at once if you make the computer's private order.
+- A plan, and the count of steps away, never goes through the last public order, since that would close the shop.
 - The computer doesn't say the same hunch twice in a row, and says none once you've filled your order.
 - Equal coins are a draw.
 - The same seed, level and moves give the same game.

@@ -40,6 +40,7 @@ A size in brackets is made, and a bare one is within reach. This is game 7 again
 - A turn earns coins only if it makes an order's exact number. They go to the player who made it, a coin a strand.
 - Every deal has one public order in each run of five sizes from 11 to 50, and two private ones from 31 up that differ from all the others.
 - No turn is taken once the counter is empty, and until then there's always a legal move.
+- A chain that the search finds for `plan` is made of legal moves, reaches its size, and doesn't close the shop on the way. It leaves out the computer's turns, which may spoil it.
 
 **Your turn**
 - Whenever you're asked for a line, it's your turn.
@@ -56,5 +57,5 @@ The proofs stop at the reply to a line. They leave out src/main.stet, which read
 
 ## What's only tested
 - That what's printed is right, including who won. A script referees 120 whole games through the built program. It's given the orders beforehand, and checks every turn, reward, board, distance, running score and verdict, and the replies to typos, refused moves, `try` and `plan`.
-- That a plan can be played and is a shortest one, how well the computer guesses, and how strong each level is.
+- That `plan` always finds a chain, a shortest one, and prints the one that it found. Also how well the computer guesses, and how strong each level is.
 - The options, the exit codes, and that a seed gives the same game again.

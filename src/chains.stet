@@ -80,7 +80,13 @@ pub fn Position.after(self, size: Bundle) -> Position {
 }
 
 // Whether every order on `counter` is served. Nobody moves after that, whatever is in reach.
-pub fn Position.is_closed(self, counter: Sizes) -> Bool { counter.except(@made).is_empty() }
+pub fn Position.is_closed(self, counter: Sizes) -> Bool {
+  claim result == every order: Bundle {
+    if counter.holds(order) { @made.holds(order) }
+  }
+
+  counter.except(@made).is_empty()
+}
 
 // Every move lowers this, which shows that a search ends.
 pub spec fn Position.sizes_left(self) -> Int {
@@ -108,35 +114,56 @@ pub proof fn moves_in_reach_are_the_legal_ones(board: Board, size: Bundle) {
   claim Position.of(board.sizes).in_reach.holds(size) == board.can_make(size)
 }
 
-// Returns the fewest sizes that lead to `target`, in an order that they can be made. The list is
-// empty if it's made already.
-pub fn Position.shortest_chain(self, target: Bundle) -> List<Bundle> {
+// Returns the fewest sizes that lead to `target`, in an order that they can be made, or none if the
+// shop would close first whichever way you went. The list is empty if it's made already.
+pub fn Position.shortest_chain(self, target: Bundle, counter: Sizes) -> List<Bundle>? {
   proved require @made.holds(1)
+  claim if result is some(chain) { @can_play(chain, target, counter) }
+  claim if counter.holds(target) { result is not none }
   claim never panics except ["deep recursion"]
   claim terminates
 
   if @made.includes(target) { return [] }
   for steps in 1..target {
-    if @chain_within(steps, target, above: 0) is some(chain) { return chain }
+    if @chain_within(steps, target, counter, above: 0) is some(chain) { return chain }
   }
 
-  panic("adding one strand at a time reaches any size")
+  none
 }
 
+// Whether each size is a legal move in its turn, with the shop still open, and `target` gets made.
+spec fn Position.can_play(self, chain: [Bundle], target: Bundle, counter: Sizes) -> Bool {
+  decreases chain.size
+
+  if chain.is_empty() { return @made.holds(target) }
+  not @is_closed(counter)
+    and @in_reach.holds(chain[0])
+    and @after(chain[0]).can_play(chain[1..], target, counter)
+}
+
+// How far away `target` is, if the shop stays open until it's made.
 pub fn Position.steps_to(self, target: Bundle) -> Int {
   proved require @made.holds(1)
 
-  @shortest_chain(target).size
+  chain = @shortest_chain(target, counter: Sizes.of([target]))
+    else panic("adding one strand at a time reaches any size")
+  chain.size
 }
 
 // Any chain still works when it's sorted, so this only tries rising ones.
-fn Position.chain_within(self, steps: Int, target: Bundle, above: Int) -> List<Bundle>? {
+fn Position.chain_within(
+  self,
+  steps: Int,
+  target: Bundle,
+  counter: Sizes,
+  above: Int,
+) -> List<Bundle>? {
   proved require steps >= 1
   decreases steps
   claim never panics except ["deep recursion"]
   claim terminates
-  claim if result is some(chain) { chain.size <= steps }
-  claim if can_count_up(self, steps, target, above) { result is not none }
+  claim if result is some(chain) { chain.size <= steps and @can_play(chain, target, counter) }
+  claim if counter.holds(target) and can_count_up(self, steps, target, above) { result is not none }
 
   // The size after the largest one that's made below the target is always in reach.
   spec next = largest_below(@made, target) + 1
@@ -147,14 +174,21 @@ fn Position.chain_within(self, steps: Int, target: Bundle, above: Int) -> List<B
       and not @made.holds(next)
   }
 
+  if @is_closed(counter) { return none }
   if @in_reach.includes(target) { return [target] }
   if steps == 1 { return none }
 
   for size in copy @in_reach {
-    invariant if can_count_up(self, steps, target, above) { _rest.holds(next) }
+    invariant if counter.holds(target) and can_count_up(self, steps, target, above) {
+      _rest.holds(next)
+    }
+
+    invariant every left: Bundle {
+      if _rest.holds(left) { @in_reach.holds(left) }
+    }
 
     if size <= above or size > target { continue }
-    if @after(size).chain_within(steps - 1, target, above: size) is some(rest) {
+    if @after(size).chain_within(steps - 1, target, counter, above: size) is some(rest) {
       return [size] + rest
     }
   }

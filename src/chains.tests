@@ -1,4 +1,4 @@
-import ./helpers { board_from, board_of, legal_moves }
+import ./helpers { board_from, board_of, chain_to, legal_moves }
 
 fn can_make_within(board: Board, steps: Int, target: Bundle) -> Bool {
   board.has(target)
@@ -23,11 +23,18 @@ test "chains from a single strand have the known shortest lengths" {
 
 test "a chain can be played, and no shorter one exists" (picks: [u8; 6], target: Bundle) {
   board = board_from(picks)
-  chain = Position.of(board.sizes).shortest_chain(target)
+  chain = chain_to(board, target)
   expect board_of(board.sizes[1..] + chain).has(target)
   if not chain.is_empty() { expect not can_make_within(board, chain.size - 1, target) }
 }
 
 test "a chain may go back for a small size" {
-  expect Position.of([1, 2, 4, 8, 16, 32]).shortest_chain(35) == [3, 35]
+  expect Position.of([1, 2, 4, 8, 16, 32]).shortest_chain(35, Sizes.of([47])) == [3, 35]
+}
+
+test "a chain may end with the last order, but takes a longer way than through it" {
+  position = Position.of([1, 2, 4])
+  expect position.shortest_chain(16, Sizes.of([16])) == [8, 16]
+  expect position.shortest_chain(16, Sizes.of([8, 47])) == [8, 16]
+  expect position.shortest_chain(16, Sizes.of([8]))?.size == 3
 }

@@ -1,5 +1,4 @@
-import ./chains { Position }
-import ./helpers { game_after, legal_moves }
+import ./helpers { chain_to, game_after, legal_moves }
 
 fn duel_with(deal: Deal, level: Level) -> Duel {
   Duel { game: Game.new(deal), computer: Computer.new(level, random.new(1)) }
@@ -95,7 +94,7 @@ fn compare_with_twins(deal: Deal, level: Level, target: Bundle) -> Int {
   while not duel.is_finished() and not duel.game.board.has(deal.computers) {
     before = copy duel
     board = before.game.board
-    move = Position.of(board.sizes).shortest_chain(target).first() else legal_moves(board)[0]
+    move = chain_to(board, target).first() else legal_moves(board)[0]
     answers = questions(target).map(line => duel.answer(line))
     reply = duel.answer("{move}")
     expect duel.game.board.has(move)

@@ -1,6 +1,6 @@
 import random
 import ./game { Deal, Game }
-import ./helpers { game_after, legal_moves, make }
+import ./helpers { chain_to, game_after, legal_moves, make }
 
 const deal = Deal { counter: [29, 47], yours: 37, computers: 43 }
 
@@ -39,7 +39,7 @@ fn beeline(seed: Int) -> Game {
   var game = Game.new(Deal.draw(edit rng))
   order = game.your_view().own_order
   loop {
-    chain = Position.of(game.board.sizes).shortest_chain(order)
+    chain = chain_to(game.board, order)
     if chain.size == 1 { return game }
     make(edit game, if game.to_move() == :you { chain[0] } else { legal_moves(game.board)[0] })
   }

@@ -1,6 +1,7 @@
 // Ways to set up a position, for the other tests.
 import random
 import ./board { Board, Bundle, largest }
+import ./chains { Position, Sizes }
 import ./game { Deal, Game }
 
 pub fn board_of(sizes: [Bundle]) -> Board {
@@ -61,6 +62,11 @@ pub fn short_game(seed: Int) -> List<Game> {
   }
 
   positions
+}
+
+// A shortest chain, in a shop that stays open until `target` is made.
+pub fn chain_to(board: Board, target: Bundle) -> List<Bundle> {
+  Position.of(board.sizes).shortest_chain(target, Sizes.of([target])) else panic("the shop closed")
 }
 
 pub fn legal_moves(board: Board) -> List<Bundle> {

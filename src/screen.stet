@@ -58,7 +58,8 @@ fn waiting_orders(view: YourView, position: Position) -> Text {
   for order in view.counter + [view.own_order] {
     if position.made.includes(order) { continue }
     orders.push(label(view, order))
-    steps.push("{position.steps_to(order)}")
+    chain = position.shortest_chain(order, Sizes.of(view.counter))
+    steps.push(if chain is some(sizes) { "{sizes.size}" } else { "-" })
   }
 
   alignments = List.filled_by(orders.size, at => if at == 0 { unicode.Align.left } else { :right })
@@ -133,7 +134,8 @@ fn label(view: YourView, order: Bundle) -> Text {
 // With no target, this plans for your private order.
 pub fn plan(view: YourView, target: Bundle?) -> Text {
   size = target else view.own_order
-  chain = Position.of(view.board.sizes).shortest_chain(size)
+  chain = Position.of(view.board.sizes).shortest_chain(size, Sizes.of(view.counter))
+    else return "The shop would close before {size} could be made."
   if chain.is_empty() { return refusal(:already_made(size)) }
   "{size} takes {chain.size.with_noun("step", "steps")}: {chain.map(step => "{step}").join(", ")}."
 }

@@ -100,3 +100,10 @@ test "the game lets you play a plan to its end, and has no shorter way" (seed: u
     }
   }
 }
+
+// No real deal has an order of 2, which is the only size that a plan can't go around.
+test "there's no plan if the shop would close first" {
+  view = game_after(Deal { ..deal, counter: [2] }, []).your_view()
+  expect plan(view, none) == "The shop would close before 33 could be made."
+  expect status(view).lines()[7] == "Steps away  1           -"
+}
