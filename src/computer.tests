@@ -28,6 +28,16 @@ test "it takes the order that you've been building toward" {
   expect masters_choice(deal, [2, 3, 6, 4, 12, 5, 18]) == 36
 }
 
+test "it doesn't close the shop on a private order that's worth far more" {
+  deal = Deal { counter: [15, 18, 24, 27, 33, 39, 45, 46], yours: 38, computers: 48 }
+  expect masters_choice(deal, [2, 4, 3, 6, 5, 12, 24, 27, 39, 33, 45, 46, 18]) == 48
+}
+
+test "it doesn't leave you the last order for a weak guess at yours" {
+  deal = Deal { counter: [14, 18, 24, 26, 32, 39, 43, 48], yours: 37, computers: 47 }
+  expect masters_choice(deal, [2, 3, 4, 8, 5, 16, 32, 48, 24, 26, 18, 31, 39, 43, 12]) != 38
+}
+
 test "it says a hunch once" {
   deal = Deal { counter: [29, 47], yours: 37, computers: 43 }
   view = game_after(deal, [2, 3, 6, 4, 12, 5, 18, 7]).computer_view()
