@@ -1,5 +1,5 @@
 import ./game { Deal, Game }
-import ./helpers { board_from, game_after, legal_moves, make }
+import ./helpers { after, board_from, game_after, legal_moves, make, short_game }
 
 fn masters_choice(deal: Deal, sizes: [Bundle]) -> Bundle {
   var rng = random.new(each(0..5))
@@ -36,6 +36,37 @@ test "it doesn't close the shop on a private order that's worth far more" {
 test "it doesn't leave you the last order for a weak guess at yours" {
   deal = Deal { counter: [14, 18, 24, 26, 32, 39, 43, 48], yours: 37, computers: 47 }
   expect masters_choice(deal, [2, 3, 4, 8, 5, 16, 32, 48, 24, 26, 18, 31, 39, 43, 12]) != 38
+}
+
+// The computer's final lead if it makes `size`, and you then serve the last order if it's left.
+fn final_lead(game: Game, size: Bundle, last_order: Bundle) -> F64 {
+  var end = after(game, size)
+  if not end.is_over() { make(edit end, last_order) }
+  F64(end.coins(:computer) - end.coins(:you))
+}
+
+// The same, averaged over the orders that it thinks you might have.
+fn expected_lead(game: Game, size: Bundle, last_order: Bundle) -> F64 {
+  view = game.computer_view()
+  if view.your_filled_order is not none { return final_lead(game, size, last_order) }
+  guess_order(view).sum(guess => {
+    deal = Deal { counter: view.counter, yours: guess.order, computers: view.own_order }
+    guess.chance * final_lead(game_after(deal, view.board.sizes[1..]), size, last_order)
+  })
+}
+
+// Its tie-breaker is worth up to half a coin.
+test "with the last order in reach, the master's move ends the game best" (seed: u32) {
+  var rng = random.new(seed)
+  for game in short_game(seed).last_items(4) {
+    moves = legal_moves(game.board)
+    last_order = moves.first_where(size => after(game, size).is_over()) else continue
+    if game.to_move() == :you { continue }
+
+    choice = choose_size(game.computer_view(), :master, edit rng)
+    lead = expected_lead(game, choice, last_order)
+    for size in moves { expect expected_lead(game, size, last_order) <= lead + 0.5 }
+  }
 }
 
 test "it says a hunch once" {
