@@ -26,6 +26,7 @@ SPEC.md is silent on these, so each has a chosen answer that the owner may want 
 - You're told at once if you make the computer's private order.
 - A plan, and the count of steps away, never goes through the last public order, since that would close the shop.
 - The computer doesn't say the same hunch twice in a row, and says none once you've filled your order.
+- With the last order in reach, the computer at any level serves it, unless it expects a private order to pay over twice as much. It plays for coins, and doesn't know the score.
 - Equal coins are a draw.
 - The same seed, level and moves give the same game.
 - An empty line shows the board. The end of the input quits, and the exit code is 0 whoever wins. It's 1 if the input can't be read, and 2 for a wrong option.

@@ -51,7 +51,13 @@ fn choose_size(view: ComputerView, level: Level, edit rng: random.Rng) -> Bundle
   position = Position.of(view.board.sizes)
   counter = Sizes.of(view.counter)
   guesses = guess_order(view)
-  is_careless = rng.chance(level.careless_chance)
+
+  // Once either player could close the shop, it takes care, and only counts on a private order that
+  // it makes now.
+  is_last_call = view.counter.any(
+    order => position.in_reach.includes(order) and position.after(order).is_closed(counter)
+  )
+  is_careless = rng.chance(level.careless_chance) and not is_last_call
 
   prove every size: Bundle { position.in_reach.holds(size) == view.board.can_make(size) } by {
     chains.moves_in_reach_are_the_legal_ones(view.board, size)
@@ -73,8 +79,12 @@ fn choose_size(view: ComputerView, level: Level, edit rng: random.Rng) -> Bundle
       lead_after(position, size, counter, level.turns_ahead, -unbeatable, unbeatable)
     }
 
+    var worth = F64(public_worth) + private_pay(size, view.own_order, guesses)
+    if not is_last_call {
+      worth += private_outlook(position.after(size), view.own_order, guesses)
+    }
+
     tie_breaker = rng.float() / 2.0
-    worth = F64(public_worth) + private_worth(position, size, view.own_order, guesses)
     options.push((size, worth + tie_breaker))
   }
 
@@ -82,15 +92,17 @@ fn choose_size(view: ComputerView, level: Level, edit rng: random.Rng) -> Bundle
   best
 }
 
-// What making `size` does for the computer's private order, and against the ones you might have.
-fn private_worth(position: Position, size: Bundle, own_order: Bundle, guesses: [Guess]) -> F64 {
+// What making `size` earns from the computer's private order, or from the ones you might have.
+fn private_pay(size: Bundle, own_order: Bundle, guesses: [Guess]) -> F64 {
+  if size == own_order { return F64(size) }
+  F64(size) * guesses.sum(guess => if size == guess.order { guess.chance } else { 0.0 })
+}
+
+// What the private orders that are still to be made are worth to the computer.
+fn private_outlook(position: Position, own_order: Bundle, guesses: [Guess]) -> F64 {
   proved require position.made.holds(1)
 
-  next = position.after(size)
-  own = if size == own_order { F64(size) } else { prospect(next, own_order) }
-  own + guesses.sum(guess => {
-    guess.chance * if size == guess.order { F64(size) } else { -threat(next, guess.order) }
-  })
+  prospect(position, own_order) - guesses.sum(guess => guess.chance * threat(position, guess.order))
 }
 
 // What its own order is worth before it's made: half as much for each step away.

@@ -33,9 +33,16 @@ test "it doesn't close the shop on a private order that's worth far more" {
   expect masters_choice(deal, [2, 4, 3, 6, 5, 12, 24, 27, 39, 33, 45, 46, 18]) == 48
 }
 
-test "it doesn't leave you the last order for a weak guess at yours" {
+test "it doesn't put its own order off for a guess at yours, when you could close the shop" {
   deal = Deal { counter: [14, 18, 24, 26, 32, 39, 43, 48], yours: 37, computers: 47 }
-  expect masters_choice(deal, [2, 3, 4, 8, 5, 16, 32, 48, 24, 26, 18, 31, 39, 43, 12]) != 38
+  expect masters_choice(deal, [2, 3, 4, 8, 5, 16, 32, 48, 24, 26, 18, 31, 39, 43, 12]) == 47
+}
+
+test "no level leaves you the last order for a private one that's only a little larger" {
+  var rng = random.new(each(0..10))
+  view =
+    game_after(Deal { counter: [34], yours: 37, computers: 40 }, [2, 4, 8, 16, 32]).computer_view()
+  expect choose_size(view, each(Level.all), edit rng) == 34
 }
 
 // The computer's final lead if it makes `size`, and you then serve the last order if it's left.
@@ -56,14 +63,14 @@ fn expected_lead(game: Game, size: Bundle, last_order: Bundle) -> F64 {
 }
 
 // Its tie-breaker is worth up to half a coin.
-test "with the last order in reach, the master's move ends the game best" (seed: u32) {
+test "with the last order in reach, its move ends the game best" (seed: u32, level: Level) {
   var rng = random.new(seed)
   for game in short_game(seed).last_items(4) {
     moves = legal_moves(game.board)
     last_order = moves.first_where(size => after(game, size).is_over()) else continue
     if game.to_move() == :you { continue }
 
-    choice = choose_size(game.computer_view(), :master, edit rng)
+    choice = choose_size(game.computer_view(), level, edit rng)
     lead = expected_lead(game, choice, last_order)
     for size in moves { expect expected_lead(game, size, last_order) <= lead + 0.5 }
   }
