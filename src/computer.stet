@@ -170,10 +170,7 @@ fn best_lead(position: Position, counter: Sizes, turns_ahead: Int, low: Int, hig
   building = if is_last { Sizes.of([]) } else { position.in_reach.except(counter) }
   var best = if is_last { 0 } else { -unbeatable }
   for moves in [serving, building] {
-    invariant best.abs() <= unbeatable + largest * position.sizes_left()
-
     for size in copy moves {
-      invariant best.abs() <= unbeatable + largest * position.sizes_left()
       invariant every left: Bundle {
         if _rest.holds(left) { position.in_reach.holds(left) }
       }

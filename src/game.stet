@@ -226,8 +226,10 @@ pub proof fn computers_order_is_hidden(a: Game, b: Game) {
 
   claim a.your_view() == b.your_view()
 
-  // An order that nobody has made has no effect on either score.
+  // An order that nobody has made has no effect on your score.
   same_earnings(a.deal, b.deal, a.board.sizes, :you)
+
+  // Nor does it on the computer's.
   same_earnings(a.deal, b.deal, a.board.sizes, :computer)
 }
 
@@ -258,6 +260,7 @@ proof fn there_is_a_gap(board: Board, missing: Bundle) {
   claim any size: Bundle { board.can_make(size) }
 
   if board.has(missing - 1) {
+    // Adding the single strand makes it.
     prove board.can_make(missing)
   } else {
     there_is_a_gap(board, missing - 1)
