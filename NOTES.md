@@ -3,6 +3,8 @@
 ## Open questions
 SPEC.md is silent on these, so each has a chosen answer that the owner may want to change.
 
+- **Should the title show the game's number?** It does, so that you can play a deal again. But the number fixes both private orders, so you can run it with `--seed` in another window, play to the end, and read the computer's order. That gets around rule 5. Showing the number only when the game ends would make that much harder.
+- **Is `1 3` a move?** Yes, it's read as `1+3`, though `help` doesn't list that form. So a stray space in `13` makes 4 and uses your turn, in spite of rule 6. Asking for `+` or `fold` would stop it.
 - **What if the computer makes your private number?** SPEC.md says that making the number wins the order, and also that the computer never sees your order before you fill it. So the computer gets the coins and you're told, but the computer isn't, and it goes on guessing.
 - **Is there a largest bundle?** Yes, 50 strands. With no limit, either player could double forever, and nobody would have to bring an order within reach.
 - **Does the computer have a private order too?** Yes, so that both sides can earn as much.

@@ -12,7 +12,7 @@ Eight orders wait on the counter, and whoever makes one's exact number earns a c
 
 | Type | To |
 |-|-|
-| `4+2` or `fold 4 2` | add two sizes |
+| `4+2`, `4 2` or `fold 4 2` | add two sizes |
 | `4+4` or `pull 4` | double a size |
 | `6` | make a size from any two that add up to it |
 | `try 6` | see which orders that move would leave within reach, or that it would close the shop |
@@ -45,7 +45,7 @@ A size in brackets is made, and a bare one is within reach. This is game 7 again
 **Your turn**
 - Whenever you're asked for a line, it's your turn.
 - A line that's read as a legal move makes that size. The computer then makes exactly one legal move, unless you served the last order.
-- A line that's read as anything else leaves the whole duel as it was, down to the computer's random numbers. That covers a typo, a refused move, `try`, `plan`, `board` and `help`. All that `quit` does is end the duel.
+- A line that's read as anything else leaves the whole duel as it was, down to the computer's random numbers. That covers a line that isn't understood, a refused move, `try`, `plan`, `board` and `help`. All that `quit` does is end the duel.
 - A move's first word has to be a number, `pull` or `fold`. Splitting the line into words, and which numbers a move takes from them, are only tested.
 - Dealing, drawing the board and answering a line never crash or loop forever, given enough memory and stack. In particular, the computer always finds a legal move, since the sizes that it considers are exactly the legal ones.
 
@@ -53,9 +53,10 @@ A size in brackets is made, and a bare one is within reach. This is game 7 again
 - Until you fill your order, the computer's moves, its hunches and all that it remembers are the same whatever that order is, even if the computer has made that number. The deal and the computer's random numbers do come from one seed, and the proof doesn't say that one couldn't be worked out from the other.
 - Until someone makes the computer's order or the game ends, the reply to every line is the same whatever that order is, hunches included, as long as the computer makes the same sizes. It builds toward its order, so its moves can still give that away.
 
-The proofs stop at the reply to a line. They leave out src/main.stet, which reads the options and your lines, and prints the title, the opening board and each reply.
+The proofs stop at the reply to a line. They leave out src/main.stet, which reads the options and your lines, and prints the title, the opening board and each reply. The title has the game's number, and playing that game again shows you the computer's order.
 
 ## What's only tested
 - That what's printed is right, including who won. A script referees 120 whole games through the built program. It's given the orders beforehand, and checks every turn, reward, board, distance, running score and verdict, and the replies to typos, refused moves, `try` and `plan`.
-- That `plan` always finds a chain, a shortest one, and prints the one that it found. Also how well the computer guesses, and how strong each level is.
+- That `plan` searches from the right board and orders, finds a shortest chain, and prints it.
+- How well the computer guesses, how it plays the last order, and how strong each level is.
 - The options, the exit codes, and that a seed gives the same game again.
