@@ -140,3 +140,16 @@ test "each seed gives the deal that the referee expects" {
     expect row == "{seed} {orders.map(order => "{order}").join(" ")}"
   }
 }
+
+// These games were recorded from the built program. Your moves and the computer's alternate.
+test "the same seed, level and moves give the same game as they always have" {
+  (seed, level, sizes) = each(
+    (3, Level.apprentice, "2 4 5 10 14 28 42 19 33 37 34 36 21 49 22"),
+    (7, Level.cook, "2 3 4 8 12 14 17 25 33 41 35 38 46 40 9 50 7 43 45 28 30"),
+    (12, Level.master, "2 3 5 4 10 20 30 50 32 37 25 45 12 44"),
+  )
+  var duel = Duel.new(seed, level)
+  for turns in sizes.words().list().chunks(2) { _ = duel.answer(turns[0]) }
+  expect duel.game.board.sizes[1..].map(size => "{size}").join(" ") == sizes
+  expect duel.is_finished()
+}
