@@ -18,6 +18,63 @@ test "a line that isn't a legal move costs no turn" {
   expect duel.game.board.sizes == [1]
 }
 
+// Types each line in turn, and checks its reply as far as the board that follows a move.
+fn expect_replies(seed: Int, level: Level, exchanges: [(Str, Str)]) {
+  var duel = Duel.new(seed, level)
+  for (line, reply) in exchanges { expect duel.answer(line).cut_text("\n\n").0 == reply }
+}
+
+test "a stray space in a size costs no turn" {
+  expect_replies(7, :cook, [
+    ("2", "You pull 1 into 2.\nThe computer folds 2 and 1 into 3."),
+    ("5", "You fold 3 and 2 into 5.\nThe computer folds 5 and 3 into 8."),
+    ("1 3", screen.not_understood),
+    (
+      "13",
+      """
+        You fold 8 and 5 into 13.
+        The computer folds 13 and 1 into 14. Served! 14 coins to the computer.
+        It eyes your bundles. "Building toward 39, are we?"
+        """,
+    ),
+  ])
+}
+
+test "a sum needs its + or the word fold, with try or without" {
+  expect_replies(7, :cook, [
+    ("2", "You pull 1 into 2.\nThe computer folds 2 and 1 into 3."),
+    ("5", "You fold 3 and 2 into 5.\nThe computer folds 5 and 3 into 8."),
+    ("try 1 3", screen.not_understood),
+    ("try 1+3", "After 4, no order that you know of is within reach."),
+    ("try fold 1 3", "After 4, no order that you know of is within reach."),
+    ("fold 1 3", "You fold 1 and 3 into 4.\nThe computer folds 8 and 3 into 11."),
+  ])
+  expect_replies(12, :master, [
+    ("1 1", screen.not_understood),
+    (" 1\t1 ", screen.not_understood),
+    ("1 + 1", "You pull 1 into 2.\nThe computer folds 2 and 1 into 3."),
+  ])
+}
+
+test "two bare numbers aren't understood, even if their sum would be refused" {
+  expect_replies(3, :apprentice, [
+    ("4 9", screen.not_understood),
+    ("4+9", "4 isn't on the board."),
+    ("pull 1", "You pull 1 into 2.\nThe computer pulls 2 into 4."),
+    ("2  2", screen.not_understood),
+    ("pull 2 2", screen.not_understood),
+  ])
+}
+
+test "a stray space changes nothing at the last order" {
+  var duel = Duel.new(300412, :cook)
+  for line in ["2", "8", "16", "48", "9", "29"] { _ = duel.answer(line) }
+  expect duel.answer("plan 23") == "23 takes 2 steps: 14, 23."
+  expect duel.answer("plan 2 3") == screen.not_understood
+  expect duel.answer("1 3") == screen.not_understood
+  expect duel.answer("try 13") == "After 13, the shop would close."
+}
+
 test "any bytes get an answer, and leave it your turn" (lines: List<List<u8>>) {
   var duel = Duel.new(7, :cook)
   for line in lines {
