@@ -43,3 +43,16 @@ fn parse_move(words: [Str]) -> Move? {
 fn sum_of(first: Str, second: Str) -> Move? {
   :sum_of(Recipe { first: try first.to_int(), second: try second.to_int() })
 }
+
+// A stray space either falls between two words, and changes none, or breaks one in two. Then a move
+// isn't understood, with `try` or without, so it can't be taken for another.
+pub proof fn a_move_with_a_broken_word_is_not_understood(meant: [Str], typed: [Str], at: Int) {
+  require 0 <= at < meant.size, typed.size == meant.size + 1
+  require every before in 0..at { typed[before] == meant[before] }
+  require typed[at] != "",
+    typed[at + 1] != "",
+    typed[at].bytes + typed[at + 1].bytes == meant[at].bytes
+  require every after in at + 1..meant.size { typed[after + 1] == meant[after] }
+
+  claim if parse_words(meant) is some(:make(_) | :preview(_)) { parse_words(typed) is none }
+}

@@ -44,3 +44,23 @@ test "of all the lines of up to four words, only five shapes are moves" {
 
   expect moves == [" 3", " 3 3", " pull 3", " 3 + 3", " fold 3 3"]
 }
+
+// Every way to type a move whose numbers are from `numbers`.
+fn moves_with(numbers: [Int]) -> List<Text> {
+  numbers.flat_map(first => {
+    ["{first}", "pull {first}"] + numbers.flat_map(second => {
+      ["{first}+{second}", "{first} + {second}", "fold {first} {second}"]
+    })
+  })
+}
+
+test "a stray space anywhere in a move leaves it the same, or not understood" {
+  (prefix, blank) = (each("", "try "), each(" ", "\t"))
+  for move in moves_with(List.filled_by(board.largest, at => at + 1) + [-13, 0, 113]) {
+    line = "{prefix}{move}"
+    meant = parse(line) else panic("{line} is a move")
+    for at in 0..=line.size {
+      if parse("{line[..at]}{blank}{line[at..]}") is some(command) { expect command == meant }
+    }
+  }
+}
