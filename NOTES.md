@@ -1,8 +1,5 @@
 # Notes
 
-## Open questions
-- **Is `1 3` a move?** Yes, it's read as `1+3`, though `help` doesn't list that form. So a stray space in `13` makes 4 and uses your turn, in spite of rule 6. Asking for `+` or `fold` would stop it.
-
 ## Rules that must always hold
 1. Every new size is the sum of two sizes already on the board.
 2. No size is made twice.
@@ -13,6 +10,7 @@
 7. Until the shop closes, there's always a move to make.
 8. While the shop is open, `plan` finds a way to any size up to 50 that isn't made yet.
 9. The same seed, level and moves give the same game, from one version to the next.
+10. A stray space, anywhere in a move, never turns it into a different move.
 
 ## Other rules
 - The title shows the game's number, so that you can play a deal again.
@@ -29,5 +27,6 @@
 - A hunch may name the computer's own order, since it uses only what you both know. The computer does rule that order out when it picks a move.
 - The computer doesn't say the same hunch twice in a row, and says none once you've filled your order.
 - With the last order in reach, the computer at any level serves it, unless it expects a private order to pay over twice as much. It plays for coins, and doesn't know the score.
+- A sum needs its `+` or the word `fold`. Two numbers with only blank space between them aren't understood, with `try` or without.
 - Equal coins are a draw.
 - An empty line shows the board. The end of the input quits, and the exit code is 0 whoever wins. It's 1 if the input can't be read, and 2 for a wrong option.

@@ -12,7 +12,7 @@ Eight orders wait on the counter, and whoever makes one's exact number earns a c
 
 | Type | To |
 |-|-|
-| `4+2`, `4 2` or `fold 4 2` | add two sizes |
+| `4+2` or `fold 4 2` | add two sizes |
 | `4+4` or `pull 4` | double a size |
 | `6` | make a size from any two that add up to it |
 | `try 6` | see which orders that move would leave within reach, or that it would close the shop |
@@ -46,7 +46,7 @@ A size in brackets is made, and a bare one is within reach. This is game 7 again
 - Whenever you're asked for a line, it's your turn.
 - A line that's read as a legal move makes that size. The computer then makes exactly one legal move, unless you served the last order.
 - A line that's read as anything else leaves the whole duel as it was, down to the computer's random numbers. That covers a line that isn't understood, a refused move, `try`, `plan`, `board` and `help`. All that `quit` does is end the duel.
-- A move's first word has to be a number, `pull` or `fold`. Splitting the line into words, and which numbers a move takes from them, are only tested.
+- A move's first word has to be a number, `pull` or `fold`. If a stray space breaks any word of a move in two, as in `1 3` for `13`, the line isn't understood, with `try` or without. Splitting the line into words, and which numbers a move takes from them, are only tested.
 - Dealing, drawing the board and answering a line never crash or loop forever, given enough memory and stack. In particular, the computer always finds a legal move, since the sizes that it considers are exactly the legal ones.
 
 **The private orders** (src/secrets.stet)

@@ -35,7 +35,7 @@ fn parse_move(words: [Str]) -> Move? {
   match words {
     [size] => :size(try size.to_int())
     ["pull", size] => sum_of(size, size)
-    ["fold", first, second] | [first, "+", second] | [first, second] => sum_of(first, second)
+    ["fold", first, second] | [first, "+", second] => sum_of(first, second)
     else => none
   }
 }

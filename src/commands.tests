@@ -1,5 +1,5 @@
 test "a sum can be written in several ways" {
-  expect parse(each("4+2", " 4 + 2 ", "4 2", "fold 4 2", "FOLD\t4  2"))
+  expect parse(each("4+2", " 4 + 2 ", "fold 4 2", "FOLD\t4  2"))
     == :make(:sum_of(Recipe { first: 4, second: 2 }))
   expect parse("pull 4") == :make(:sum_of(Recipe { first: 4, second: 4 }))
   expect parse("6") == :make(:size(6))
@@ -26,15 +26,17 @@ test "a move is read as the numbers that were typed" {
     expect parse("{first}") == :make(:size(first))
     expect parse("pull {first}") == :make(:sum_of(Recipe { first, second: first }))
     for second in -1..=101 {
-      for line in ["{first}+{second}", "{first} {second}", "fold {first} {second}"] {
+      for line in ["{first}+{second}", "{first} + {second}", "fold {first} {second}"] {
         expect parse(line) == :make(:sum_of(Recipe { first, second }))
         expect parse("try {line}") == :preview(:sum_of(Recipe { first, second }))
       }
+
+      expect parse("{first} {second}") is none and parse("try {first} {second}") is none
     }
   }
 }
 
-test "of all the lines of up to four words, only five shapes are moves" {
+test "of all the lines of up to four words, only four shapes are moves" {
   words = ["3", "+", "pull", "fold", "try", "plan", "board", "help", "quit", "noodle"]
   var lines: List<Text> = [""], moves = List<Text>()
   for _ in 0..4 {
@@ -42,7 +44,7 @@ test "of all the lines of up to four words, only five shapes are moves" {
     moves.append(lines.filter(line => parse(line) is some(:make(_))))
   }
 
-  expect moves == [" 3", " 3 3", " pull 3", " 3 + 3", " fold 3 3"]
+  expect moves == [" 3", " pull 3", " 3 + 3", " fold 3 3"]
 }
 
 // Every way to type a move whose numbers are from `numbers`.

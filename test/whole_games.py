@@ -15,6 +15,7 @@ PROGRAM = os.environ["PROGRAM"]
 DEALS = pathlib.Path(__file__).with_name("deals.txt")
 COMPUTERS_TURN = re.compile(r"The computer (?:pulls|folds) (\d+)(?: and (\d+))? into ")
 HUNCH = re.compile(r'It eyes your bundles\. "Building toward (\d+), are we\?"')
+NOT_UNDERSTOOD = "Type a sum such as 1+1, a size such as 2, or help."
 YOU, COMPUTER = "you", "the computer"
 
 # Counts each kind of line, to show at the end that the games reached them all.
@@ -215,7 +216,7 @@ def dawdle(game, referee, rng):
         expect_lines(reply, referee.plan(goal, reply))
 
     typo = rng.choice(["1+", "1+1+1", "pull", "try", "plan 51", "noodle 2"])
-    expect_lines(ask(game, typo), ["Type a sum such as 1+1, a size such as 2, or help."])
+    expect_lines(ask(game, typo), [NOT_UNDERSTOOD])
     expect_lines(ask(game, rng.choice(["", "board"])), referee.status())
 
 
@@ -231,7 +232,9 @@ def play(seed, level, referee):
             dawdle(game, referee, rng)
             first, second = choose_move(referee, rng)
             expect_lines(ask(game, f"try {first}+{second}"), referee.preview(first + second))
-            reply = ask(game, rng.choice(["{}+{}", "{} {}", "fold {} {}"]).format(first, second))
+            for typo in [f"{first} {second}", f"try {first} {second}"]:
+                expect_lines(ask(game, typo), [NOT_UNDERSTOOD])
+            reply = ask(game, rng.choice(["{}+{}", "{} + {}", "fold {} {}"]).format(first, second))
             expect_lines(reply, referee.round(first, second, reply))
 
     assert game.returncode == 0
