@@ -120,11 +120,29 @@ pub fn Position.shortest_chain(self, target: Bundle, counter: Sizes) -> List<Bun
   proved require @made.holds(1)
   claim if result is some(chain) { @can_play(chain, target, counter) }
   claim if counter.holds(target) { result is not none }
+
+  // It can go around any order but 2.
+  claim every order in 3..=largest {
+    if counter.holds(order) and not @made.holds(order) { result is not none }
+  }
+
   claim never panics except ["deep recursion"]
   claim terminates
 
   if @made.includes(target) { return [] }
+
+  // The last try has time to count all the way up from 1.
+  prove every order: Bundle {
+    if counter.holds(order) and not @made.holds(order) and (order > 2 or order == target) {
+      @can_count_up(target - 1, target, counter, above: 0, skipped: order)
+    }
+  }
+
   for steps in 1..target {
+    invariant every order: Bundle {
+      not @can_count_up(steps - 1, target, counter, above: 0, skipped: order)
+    }
+
     if @chain_within(steps, target, counter, above: 0) is some(chain) { return chain }
   }
 
@@ -163,15 +181,16 @@ fn Position.chain_within(
   claim never panics except ["deep recursion"]
   claim terminates
   claim if result is some(chain) { chain.size <= steps and @can_play(chain, target, counter) }
-  claim if counter.holds(target) and can_count_up(self, steps, target, above) { result is not none }
+  claim every order: Bundle {
+    if @can_count_up(steps, target, counter, above, skipped: order) { result is not none }
+  }
 
-  // The size after the largest one that's made below the target is always in reach.
-  spec next = largest_below(@made, target) + 1
-  prove if can_count_up(self, steps, target, above) {
-    above < next <= target
-      and target < next + steps
-      and @made.holds(next - 1)
-      and not @made.holds(next)
+  prove every order: Bundle {
+    if @can_count_up(steps, target, counter, above, skipped: order) {
+      @in_reach.holds(@first_missing(target, order))
+    }
+  } by {
+    the_first_missing_size_is_in_reach(self, target, order)
   }
 
   if @is_closed(counter) { return none }
@@ -179,8 +198,10 @@ fn Position.chain_within(
   if steps == 1 { return none }
 
   for size in copy @in_reach {
-    invariant if counter.holds(target) and can_count_up(self, steps, target, above) {
-      _rest.holds(next)
+    invariant every order: Bundle {
+      if @can_count_up(steps, target, counter, above, skipped: order) {
+        _rest.holds(@first_missing(target, order))
+      }
     }
 
     invariant every left: Bundle {
@@ -196,24 +217,44 @@ fn Position.chain_within(
   none
 }
 
-// Whether adding one strand at a time gets to `target` in time, from a size that's made.
-spec fn can_count_up(position: Position, steps: Int, target: Int, above: Int) -> Bool {
-  position.made.holds(1) and not position.made.holds(target) and any from: Bundle {
-    position.made.holds(from) and above <= from < target <= from + steps
-  }
+// Whether there's time to make each missing size up to `target`, while the order `skipped` waits
+// and keeps the shop open. The count steps over that order by adding 2, so it can't step over 2.
+spec fn Position.can_count_up(
+  self,
+  steps: Int,
+  target: Bundle,
+  counter: Sizes,
+  above: Int,
+  skipped: Bundle,
+) -> Bool {
+  from = max(above, 1)
+  is_waiting = counter.holds(skipped) and not @made.holds(skipped)
+  is_waiting
+    and (skipped > 2 or skipped == target)
+    and @made.holds(1)
+    and not @made.holds(target)
+    and from < target <= from + steps
+    and every size in 1..=from { @made.holds(size) or size == skipped }
 }
 
-spec fn largest_below(sizes: Sizes, limit: Int) -> Int {
-  claim result == 0 or (sizes.holds(result) and 0 < result < limit)
-  claim every size in 1..limit {
-    if sizes.holds(size) { size <= result }
-  }
+// The next size in that count, or `limit` if none below it is missing.
+spec fn Position.first_missing(self, limit: Int, skipped: Int) -> Int {
+  claim result <= limit
+  claim result == limit or (result >= 1 and result != skipped and not @made.holds(result))
+  claim every size in 1..result { @made.holds(size) or size == skipped }
 
-  if limit <= 1 {
-    0
-  } else if sizes.holds(limit - 1) {
-    limit - 1
-  } else {
-    largest_below(sizes, limit - 1)
-  }
+  if limit <= 1 { return limit }
+  below = @first_missing(limit - 1, skipped)
+  if below != skipped and not @made.holds(below) { below } else { limit }
+}
+
+// It's one more than a size that's made, or two more if it comes just after `skipped`.
+proof fn the_first_missing_size_is_in_reach(position: Position, target: Bundle, skipped: Int) {
+  require position.made.holds(1), not position.made.holds(target), skipped > 2 or skipped == target
+
+  spec next = position.first_missing(target, skipped)
+  claim position.in_reach.holds(next)
+
+  spec step = if next - 1 == skipped { 2 } else { 1 }
+  prove position.made.holds(step) and position.made.holds(next - step)
 }

@@ -38,3 +38,8 @@ test "a chain may end with the last order, but takes a longer way than through i
   expect position.shortest_chain(16, Sizes.of([8, 47])) == [8, 16]
   expect position.shortest_chain(16, Sizes.of([8]))?.size == 3
 }
+
+test "a chain goes around the last order, even if 2 isn't made yet" {
+  expect Position.of([1]).shortest_chain(5, Sizes.of([3])) == [2, 4, 5]
+  expect Position.of([1]).shortest_chain(5, Sizes.of([4])) == [2, 3, 5]
+}
