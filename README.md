@@ -40,7 +40,7 @@ A size in brackets is made, and a bare one is within reach. This is game 7 again
 - A turn earns coins only if it makes an order's exact number. They go to the player who made it, a coin a strand.
 - Every deal has one public order in each run of five sizes from 11 to 50, and two private ones from 31 up that differ from all the others.
 - No turn is taken once the counter is empty, and until then there's always a legal move.
-- A chain that the search finds for `plan` is made of legal moves, reaches its size, and doesn't close the shop on the way. It leaves out the computer's turns, which may spoil it.
+- While the shop is open, the search behind `plan` and "Steps away" finds a way to every size that isn't made yet, in any game that's dealt. The chain is made of legal moves, reaches its size, and doesn't close the shop on the way. It leaves out the computer's turns, which may spoil it.
 
 **Your turn**
 - Whenever you're asked for a line, it's your turn.
@@ -57,6 +57,7 @@ The proofs stop at the reply to a line. They leave out src/main.stet, which read
 
 ## What's only tested
 - That what's printed is right, including who won. A script referees 120 whole games through the built program. It's given the orders beforehand, and checks every turn, reward, board, distance, running score and verdict, and the replies to typos, refused moves, `try` and `plan`.
-- That `plan` searches from the right board and orders, finds a shortest chain, and prints it.
+- That the search's chain is a shortest one, and that `plan` and "Steps away" ask it for the right size and print its answer.
+- That a space or a tab at any place in a typed move leaves it the same move, or not understood. That's tried for every move with sizes up to 50.
 - How well the computer guesses, how it plays the last order, and how strong each level is.
-- The options, the exit codes, and that a seed gives the same game again.
+- The options, the exit codes, and that a seed gives the same game again. One recorded game at each level checks that it's still the same after a change.

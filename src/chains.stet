@@ -150,7 +150,7 @@ pub fn Position.shortest_chain(self, target: Bundle, counter: Sizes) -> List<Bun
 }
 
 // Whether each size is a legal move in its turn, with the shop still open, and `target` gets made.
-spec fn Position.can_play(self, chain: [Bundle], target: Bundle, counter: Sizes) -> Bool {
+pub spec fn Position.can_play(self, chain: [Bundle], target: Bundle, counter: Sizes) -> Bool {
   decreases chain.size
 
   if chain.is_empty() { return @made.holds(target) }

@@ -3,6 +3,7 @@ part secrets
 
 import random
 import ./board { Board, Bundle, Recipe, Refusal, largest }
+import ./chains { Position, Sizes }
 import ./commands { Move }
 import ./computer { Computer, Level }
 import ./game { Deal, Game, is_one_round }
@@ -12,6 +13,8 @@ import ./screen
 pub type Duel { game: Game, computer: Computer, has_quit: Bool = false }
   // Whenever you're asked for a line, it's your turn.
   claim @game.is_over() or @game.to_move() == :you
+  // So a plan can always go around the last order.
+  claim @game.has_no_small_order()
 
 pub fn Duel.new(seed: Int, level: Level) -> Duel {
   claim result.game.board.sizes == [1] and not result.is_finished()
@@ -36,6 +39,15 @@ pub fn Duel.status(self) -> Text {
   claim terminates
 
   screen.status(@game.your_view())
+}
+
+// While the shop is open, there's a plan for every size, and it can be played to its end.
+pub proof fn there_is_always_a_plan(duel: Duel, size: Bundle) {
+  require not duel.game.is_over()
+
+  spec view = duel.game.your_view()
+  claim screen.way_to(view, size) is some(chain)
+    and Position.of(duel.game.board.sizes).can_play(chain, size, Sizes.of(view.counter))
 }
 
 spec fn size_of(move: Move) -> Int {

@@ -112,9 +112,10 @@ test "a plan goes around the last order" {
 }
 
 test "the computer doesn't move after you close the shop" {
-  var duel = duel_with(Deal { counter: [2], yours: 33, computers: 40 }, :cook)
-  expect duel.answer("2").ends_with("You win, by 2 coins to 0!")
-  expect duel.is_finished() and duel.game.board.sizes == [1, 2]
+  deal = Deal { counter: [12], yours: 33, computers: 40 }
+  var duel = Duel { ..duel_with(deal, :cook), game: game_after(deal, [2, 3, 4, 8]) }
+  expect duel.answer("12").ends_with("You win, by 12 coins to 0!")
+  expect duel.is_finished() and duel.game.board.sizes == [1, 2, 3, 4, 8, 12]
 }
 
 // Two games that differ only in your order get the same moves from you. They go on even if the

@@ -64,6 +64,11 @@ pub fn Game.new(take deal: Deal) -> Game {
   Game { deal, board: Board.new() }
 }
 
+// This is true of every deal that's drawn. Tests also make up deals with smaller orders.
+pub spec fn Game.has_no_small_order(self) -> Bool {
+  every order in @deal.counter { order >= smallest_order }
+}
+
 pub fn Game.to_move(self) -> Player {
   if @board.sizes.size % 2 == 1 { :you } else { :computer }
 }

@@ -31,7 +31,7 @@ const sizes_per_row = 10
 
 pub fn status(view: YourView) -> Text {
   position = Position.of(view.board.sizes)
-  "{grid(position)}\n{waiting_orders(view, position)}{score(view)}"
+  "{grid(position)}\n{waiting_orders(view)}{score(view)}"
 }
 
 // Shows a size in brackets if it's made, bare if it's within reach, and otherwise as a dot.
@@ -51,15 +51,12 @@ fn cell(position: Position, size: Bundle) -> Text {
   if position.in_reach.includes(size) { "{size} " } else { ". " }
 }
 
-fn waiting_orders(view: YourView, position: Position) -> Text {
-  proved require position.made.holds(1)
-
+fn waiting_orders(view: YourView) -> Text {
   var orders: List<Text> = ["Orders"], steps: List<Text> = ["Steps away"]
   for order in view.counter + [view.own_order] {
-    if position.made.includes(order) { continue }
+    if view.board.has(order) { continue }
     orders.push(label(view, order))
-    chain = position.shortest_chain(order, Sizes.of(view.counter))
-    steps.push(if chain is some(sizes) { "{sizes.size}" } else { "-" })
+    steps.push(if way_to(view, order) is some(sizes) { "{sizes.size}" } else { "-" })
   }
 
   alignments = List.filled_by(orders.size, at => if at == 0 { unicode.Align.left } else { :right })
@@ -131,11 +128,15 @@ fn label(view: YourView, order: Bundle) -> Text {
   if order == view.own_order { "private {order}" } else { "{order}" }
 }
 
+// The search behind `plan` and "Steps away".
+pub fn way_to(view: YourView, size: Bundle) -> List<Bundle>? {
+  Position.of(view.board.sizes).shortest_chain(size, Sizes.of(view.counter))
+}
+
 // With no target, this plans for your private order.
 pub fn plan(view: YourView, target: Bundle?) -> Text {
   size = target else view.own_order
-  chain = Position.of(view.board.sizes).shortest_chain(size, Sizes.of(view.counter))
-    else return "The shop would close before {size} could be made."
+  chain = way_to(view, size) else return "The shop would close before {size} could be made."
   if chain.is_empty() { return refusal(:already_made(size)) }
   "{size} takes {chain.size.with_noun("step", "steps")}: {chain.map(step => "{step}").join(", ")}."
 }
