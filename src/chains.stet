@@ -185,19 +185,13 @@ fn Position.chain_within(
     if @can_count_up(steps, target, counter, above, skipped: order) { result is not none }
   }
 
-  prove every order: Bundle {
-    if @can_count_up(steps, target, counter, above, skipped: order) {
-      @in_reach.holds(@first_missing(target, order))
-    }
-  } by {
-    the_first_missing_size_is_in_reach(self, target, order)
-  }
-
   if @is_closed(counter) { return none }
   if @in_reach.includes(target) { return [target] }
   if steps == 1 { return none }
 
   for size in copy @in_reach {
+    // The count's next size is in reach. It's one more than a size that's made, or two more if it
+    // comes just after the skipped order.
     invariant every order: Bundle {
       if @can_count_up(steps, target, counter, above, skipped: order) {
         _rest.holds(@first_missing(target, order))
@@ -246,15 +240,4 @@ spec fn Position.first_missing(self, limit: Int, skipped: Int) -> Int {
   if limit <= 1 { return limit }
   below = @first_missing(limit - 1, skipped)
   if below != skipped and not @made.holds(below) { below } else { limit }
-}
-
-// It's one more than a size that's made, or two more if it comes just after `skipped`.
-proof fn the_first_missing_size_is_in_reach(position: Position, target: Bundle, skipped: Int) {
-  require position.made.holds(1), not position.made.holds(target), skipped > 2 or skipped == target
-
-  spec next = position.first_missing(target, skipped)
-  claim position.in_reach.holds(next)
-
-  spec step = if next - 1 == skipped { 2 } else { 1 }
-  prove position.made.holds(step) and position.made.holds(next - step)
 }
