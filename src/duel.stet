@@ -13,7 +13,7 @@ import ./screen
 pub type Duel { game: Game, computer: Computer, has_quit: Bool = false }
   // Whenever you're asked for a line, it's your turn.
   claim @game.is_over() or @game.to_move() == :you
-  // So a plan can always go around the last order.
+  // No order is too small for a plan to go around.
   claim @game.has_no_small_order()
 
 pub fn Duel.new(seed: Int, level: Level) -> Duel {
