@@ -2,15 +2,18 @@
 
 ## Rules that must always hold
 1. Every new size is the sum of two sizes already on the board.
-2. No size is made twice.
-3. An order is awarded only for its exact number, once, to whoever made it.
-4. The computer never sees my private order before I fill it.
-5. I'm not shown the computer's private order until someone makes it or the game ends. Its moves may hint at that order, but nothing else that's printed depends on it. This is about what one game prints, since someone who plays a deal again knows it already.
+2. No size is made twice, unless it was taken back in between.
+3. An order is awarded only for its exact number, once, to whoever made it. If that round is taken back, the coins come off the score and the order waits again.
+4. The computer never sees my private order before I fill it. If I take that round back, it forgets the order.
+5. I'm not shown the computer's private order until someone makes it or the game ends. Its moves may hint at that order, but nothing else that's printed depends on it. This is about what one game prints, since someone who plays a deal again, or takes back the round that showed it, knows it already.
 6. A typo or a refused move never costs me my turn.
 7. Until the shop closes, there's always a move to make.
 8. While the shop is open, `plan` finds a way to any size up to 50 that isn't made yet.
 9. The same seed, level and moves give the same game, from one version to the next.
 10. A stray space, anywhere in a move, never turns it into a different move.
+11. After a take-back, every reply is just what it would be if those rounds had never been played, apart from the line that counts them.
+12. The coins in the history add up to the score.
+13. The move that the look back offers is legal after `retry` of that round, and no legal move there is worth more.
 
 ## Other rules
 - The title shows the game's number, so that you can play a deal again.
@@ -29,4 +32,12 @@
 - With the last order in reach, the computer at any level serves it, unless it expects a private order to pay over twice as much. It plays for coins, and doesn't know the score.
 - A sum needs its `+` or the word `fold`. Two numbers with only blank space between them aren't understood, with `try` or without.
 - Equal coins are a draw.
-- An empty line shows the board. The end of the input quits, and the exit code is 0 whoever wins. It's 1 if the input can't be read, and 2 for a wrong option.
+- A round is your move and the computer's reply, if any. Rounds count from 1.
+- `history` costs no turn. A size that paid, for a public or a private order, has its coins in brackets. Rounds that were taken back aren't listed.
+- A take-back names the round that you're about to play, and shows the board.
+- `undo` with no rounds changes nothing, and nor does `retry` with a whole number that isn't in the history, even a negative or a huge one. That includes the round that you're about to play. `retry` alone and `undo 2` aren't understood.
+- After each verdict comes the total of rounds taken back since the program started, if there were any, and then your worst slip among the rounds in the history.
+- A move's worth is the coins that it earns at the counter, less the rival's best reply. That is the greatest worth among the public orders then within reach, or 0 if none is worth more than 0. Private orders count for nothing.
+- A round's slip is the greatest worth among your legal moves, less the worth of the move that you made. A round in which your move made either private order is skipped. The look back names the largest slip above 0, the earliest if tied, and its best move, the smallest if tied.
+- After the shop closes the program stays. Only `undo`, `retry N`, `history`, `help`, `?`, `quit` and `q` work, and every other line, even an empty one, gets `The shop is closed.` A take-back reopens the shop.
+- While the shop is open, an empty line shows the board. The end of the input quits, and the exit code is 0 whoever wins. It's 1 if the input can't be read, and 2 for a wrong option.
