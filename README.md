@@ -17,6 +17,7 @@ Eight orders wait on the counter, and whoever makes one's exact number earns a c
 | `6` | make a size from any two that add up to it |
 | `try 6` | see which orders that move would leave within reach, or that it would close the shop |
 | `plan` or `plan 23` | find a shortest way to your private order, or to any size |
+| `history` | list the rounds so far, with the coins that each earned |
 | `board`, `help`, `quit` | show the board, show the rules, or leave |
 
 A size in brackets is made, and a bare one is within reach. This is game 7 against the cook, after you type `2` and then `5`:

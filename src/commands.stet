@@ -4,7 +4,7 @@ import ./board { Bundle, Recipe }
 // A move names either the two sizes to add, or just their sum.
 pub type Move = sum_of(Recipe) | size(Int)
 
-pub type Command = make(Move) | preview(Move) | plan(Bundle?) | show_board | help | quit
+pub type Command = make(Move) | preview(Move) | plan(Bundle?) | show_board | history | help | quit
 
 // Returns none for a line that isn't a command. Whether a move is legal is left to the game.
 pub fn parse(line: [u8]) -> Command? {
@@ -22,6 +22,7 @@ fn parse_words(words: [Str]) -> Command? {
 
   match words {
     [] | ["board"] => :show_board
+    ["history"] => :history
     ["help"] | ["?"] => :help
     ["quit"] | ["q"] => :quit
     ["plan"] => :plan(none)

@@ -10,6 +10,7 @@ test "the other commands" {
   expect parse("try 4+2") == :preview(:sum_of(Recipe { first: 4, second: 2 }))
   expect parse("plan") == :plan(none)
   expect parse("plan 23") == :plan(23)
+  expect parse("history") == :history
   expect parse(each("help", "?")) == :help
   expect parse(each("quit", "Q")) == :quit
 }

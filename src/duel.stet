@@ -93,6 +93,7 @@ pub fn Duel.answer(edit self, line: [u8]) -> Text {
     :preview(move) => @preview(move) catch reason { screen.refusal(reason) }
     :plan(target) => screen.plan(@game.your_view(), target)
     :show_board => @status()
+    :history => screen.rounds_so_far(@game.your_view())
     :help => screen.help
     :quit => {
       @has_quit = true

@@ -139,7 +139,7 @@ test "your order has no effect on the computer until you fill it" (seed: u32, le
 
 // Lines to type before a move: every `try` and a `plan`, which could each hint at an order.
 fn questions(target: Bundle) -> List<Text> {
-  ["board", "help", "noodle", "1+1+1", "1", "plan", "plan {target}"]
+  ["board", "history", "help", "noodle", "1+1+1", "1", "plan", "plan {target}"]
     + List.filled_by(largest, at => "try {at + 1}")
 }
 

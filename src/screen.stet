@@ -4,6 +4,7 @@ import unicode
 import ./board { Bundle, Recipe, Refusal, largest }
 import ./chains { Position, Sizes }
 import ./game { Player, YourView }
+import ./history { Turn }
 
 pub const help = """
   You and the computer take turns to add a bundle of noodles to a shared board.
@@ -21,6 +22,7 @@ pub const help = """
     try 6           see which orders a move would leave within reach
     plan, plan 23   find a shortest way to your private order, or to any size
     board           show the board: [4] is made, 6 is in reach, a dot is neither
+    history         list the rounds so far
     help, quit
   """
 
@@ -139,6 +141,20 @@ pub fn plan(view: YourView, target: Bundle?) -> Text {
   chain = way_to(view, size) else return "The shop would close before {size} could be made."
   if chain.is_empty() { return refusal(:already_made(size)) }
   "{size} takes {chain.size.with_noun("step", "steps")}: {chain.map(step => "{step}").join(", ")}."
+}
+
+pub fn rounds_so_far(view: YourView) -> Text {
+  var lines = List<Text>()
+  for at, played in history.rounds(view) {
+    reply = if played.computers is some(computers) { ", computer {entry(computers)}" } else { "" }
+    lines.push("Round {at + 1}: you {entry(played.yours)}{reply}")
+  }
+
+  if lines.is_empty() { "No rounds yet." } else { lines.join("\n") }
+}
+
+fn entry(made: Turn) -> Text {
+  if made.coins > 0 { "{made.size} (+{made.coins})" } else { "{made.size}" }
 }
 
 pub fn refusal(reason: Refusal) -> Text {

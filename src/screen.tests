@@ -55,6 +55,17 @@ test "the closing names the winner, and the computer's order if it's unfilled" {
     .ends_with("It's a draw, at 8 coins each.")
 }
 
+test "the history has a line for each round, with the coins of each size that paid" {
+  expect rounds_so_far(view_after([])) == "No rounds yet."
+  expect rounds_so_far(view_after([2, 4, 8, 16, 32, 33, 40, 12, 18])).lines() == [
+    "Round 1: you 2, computer 4",
+    "Round 2: you 8, computer 16",
+    "Round 3: you 32, computer 33 (+33)",
+    "Round 4: you 40 (+40), computer 12 (+12)",
+    "Round 5: you 18 (+18)",
+  ]
+}
+
 fn numbers_in(text: Str) -> List<Int> {
   text.words().filter_map(word => word.trim_chars(ascii_set(",.")).to_int())
 }

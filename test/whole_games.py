@@ -48,6 +48,7 @@ class Referee:
         self.made = frozenset([1])
         self.coins = {YOU: 0, COMPUTER: 0}
         self.last_hunch, self.have_you_filled_yours = None, False
+        self.history = []
 
     def is_over(self):
         return self.made.issuperset(self.counter)
@@ -163,11 +164,20 @@ class Referee:
 
     # The lines that should answer your move, given the move and the hunch that `reply` has.
     def round(self, first, second, reply):
+        before = dict(self.coins)
+
+        def entry(maker, size):
+            coins = self.coins[maker] - before[maker]
+            return f"{size} (+{coins})" if coins else str(size)
+
         lines = self.turn(YOU, first, second)
+        self.history.append(f"Round {len(self.history) + 1}: you {entry(YOU, first + second)}")
         if not self.is_over():
             turn = COMPUTERS_TURN.match(reply[len(lines)])
             assert turn, reply
-            lines += self.turn(COMPUTER, int(turn[1]), int(turn[2] or turn[1]))
+            parts = int(turn[1]), int(turn[2] or turn[1])
+            lines += self.turn(COMPUTER, *parts)
+            self.history[-1] += f", computer {entry(COMPUTER, sum(parts))}"
         if not self.is_over() and (hunch := HUNCH.match(reply[len(lines)])):
             lines += self.hunch(int(hunch[1]))
         return lines + [""] + (self.closing() if self.is_over() else self.status())
@@ -218,6 +228,7 @@ def dawdle(game, referee, rng):
     typo = rng.choice(["1+", "1+1+1", "pull", "try", "plan 51", "noodle 2"])
     expect_lines(ask(game, typo), [NOT_UNDERSTOOD])
     expect_lines(ask(game, rng.choice(["", "board"])), referee.status())
+    expect_lines(ask(game, "history"), referee.history or ["No rounds yet."])
 
 
 def play(seed, level, referee):
