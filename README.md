@@ -18,6 +18,7 @@ Eight orders wait on the counter, and whoever makes one's exact number earns a c
 | `try 6` | see which orders that move would leave within reach, or that it would close the shop |
 | `plan` or `plan 23` | find a shortest way to your private order, or to any size |
 | `history` | list the rounds so far, with the coins that each earned |
+| `undo` or `retry 4` | take back the last round, or go back to the start of round 4 |
 | `board`, `help`, `quit` | show the board, show the rules, or leave |
 
 A size in brackets is made, and a bare one is within reach. This is game 7 against the cook, after you type `2` and then `5`:

@@ -71,6 +71,14 @@ pub fn Board.make(edit self, recipe: Recipe) -> Bundle {
   size
 }
 
+// Takes back all but the first `count` sizes.
+pub fn Board.truncate(edit self, count: Int) {
+  proved require 1 <= count <= @sizes.size
+  claim @sizes == (old @sizes)[..count]
+
+  @sizes.truncate(count)
+}
+
 // Finds two sizes on the board that add up to `size`. It picks the closest pair, so it doubles
 // where it can.
 pub fn Board.recipe_for(self, size: Bundle) -> Recipe? {

@@ -4,7 +4,18 @@ import ./board { Bundle, Recipe }
 // A move names either the two sizes to add, or just their sum.
 pub type Move = sum_of(Recipe) | size(Int)
 
-pub type Command = make(Move) | preview(Move) | plan(Bundle?) | show_board | history | help | quit
+// The round to go back to. A number that's too long for an Int is kept as it was typed.
+pub type Rewind = last_round | round(Int) | huge_round(Text)
+
+pub type Command =
+  | make(Move)
+  | preview(Move)
+  | plan(Bundle?)
+  | show_board
+  | history
+  | take_back(Rewind)
+  | help
+  | quit
 
 // Returns none for a line that isn't a command. Whether a move is legal is left to the game.
 pub fn parse(line: [u8]) -> Command? {
@@ -23,6 +34,8 @@ fn parse_words(words: [Str]) -> Command? {
   match words {
     [] | ["board"] => :show_board
     ["history"] => :history
+    ["undo"] => :take_back(:last_round)
+    ["retry", round] => :take_back(try parse_round(round))
     ["help"] | ["?"] => :help
     ["quit"] | ["q"] => :quit
     ["plan"] => :plan(none)
@@ -30,6 +43,14 @@ fn parse_words(words: [Str]) -> Command? {
     ["try", ..] => :preview(try parse_move(words[1..]))
     else => :make(try parse_move(words))
   }
+}
+
+fn parse_round(word: Str) -> Rewind? {
+  round = word.parse_int() catch e {
+    return if e is :malformed { none } else { :huge_round(word) }
+  }
+
+  :round(round)
 }
 
 fn parse_move(words: [Str]) -> Move? {

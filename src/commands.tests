@@ -15,6 +15,15 @@ test "the other commands" {
   expect parse(each("quit", "Q")) == :quit
 }
 
+test "a take-back names the last round, or any whole number" {
+  expect parse(each("undo", " UNDO ")) == :take_back(:last_round)
+  round = each(-1, 0, 4, 51)
+  expect parse("retry {round}") == :take_back(:round(round))
+  expect parse("retry 99999999999999999999") == :take_back(:huge_round("99999999999999999999"))
+  expect parse(each("retry", "undo 2", "retry 1 2", "re try 4", "retry 2.5", "try undo")) is none
+  expect parse("retry 99999999999999999999x") is none
+}
+
 test "anything else isn't a command" {
   expect parse(each("4+", "+4", "1+2+3", "fold 4", "pull", "2.5", "six", "9999999999999999999"))
     is none
@@ -38,7 +47,9 @@ test "a move is read as the numbers that were typed" {
 }
 
 test "of all the lines of up to four words, only four shapes are moves" {
-  words = ["3", "+", "pull", "fold", "try", "plan", "board", "help", "quit", "noodle"]
+  words = [
+    "3", "+", "pull", "fold", "try", "plan", "board", "undo", "retry", "help", "quit", "noodle",
+  ]
   var lines: List<Text> = [""], moves = List<Text>()
   for _ in 0..4 {
     lines = lines.flat_map(line => words.map(word => "{line} {word}"))

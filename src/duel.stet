@@ -4,13 +4,19 @@ part secrets
 import random
 import ./board { Board, Bundle, Recipe, Refusal, largest }
 import ./chains { Position, Sizes }
-import ./commands { Move }
+import ./commands { Move, Rewind }
 import ./computer { Computer, Level }
 import ./game { Deal, Game, is_one_round }
 import ./guessing
 import ./screen
 
-pub type Duel { game: Game, computer: Computer, has_quit: Bool = false }
+pub type Duel {
+  game: Game,
+  computer: Computer,
+  past_computers: List<Computer> = [],  // as it was at the start of each round
+  has_quit: Bool = false,
+}
+  claim @past_computers.size == @game.rounds_played()
   // Whenever you're asked for a line, it's your turn.
   claim @game.is_over() or @game.to_move() == :you
   // No order is too small for a plan to go around.
@@ -64,16 +70,34 @@ spec fn is_legal(move: Move, board: Board) -> Bool {
   }
 }
 
+spec fn round_named(rewind: Rewind, game: Game) -> Int? {
+  match rewind {
+    :last_round => game.rounds_played()
+    :round(round) => round
+    :huge_round(_) => none
+  }
+}
+
+// A round that's in the history is taken back with all after it, and any other changes nothing.
+spec fn has_taken_back(before: Duel, rewind: Rewind, after: Duel) -> Bool {
+  if round_named(rewind, before.game) is some(round) and 1 <= round <= before.game.rounds_played() {
+    after.game.board.sizes == before.game.board.sizes[..2 * round - 1]
+  } else {
+    identical(after, before)
+  }
+}
+
 pub fn Duel.answer(edit self, line: [u8]) -> Text {
   proved require not @is_finished()
 
-  // Only a legal move or `quit` changes anything, even the computer's luck.
+  // Only a legal move, a take-back or `quit` changes anything, even the computer's luck.
   claim match commands.parse(line) {
     some(:make(move)) => if is_legal(move, old @game.board) {
       is_one_round(old @game, size_of(move), @game) and not @has_quit
     } else {
       identical(self, old self)
     }
+    some(:take_back(rewind)) => has_taken_back(old self, rewind, self)
     some(:quit) => identical(self, Duel { ..old self, has_quit: true })
     else => identical(self, old self)
   }
@@ -94,6 +118,7 @@ pub fn Duel.answer(edit self, line: [u8]) -> Text {
     :plan(target) => screen.plan(@game.your_view(), target)
     :show_board => @status()
     :history => screen.rounds_so_far(@game.your_view())
+    :take_back(rewind) => @take_back(rewind)
     :help => screen.help
     :quit => {
       @has_quit = true
@@ -120,6 +145,7 @@ fn Duel.play_round(edit self, move: Move) -> Text {
 
   yours = recipe_of(move, @game.board)
   _ = @game.play(yours)
+  @past_computers.push(@computer)
 
   var computers: Recipe? = none
   if not @game.is_over() {
@@ -131,6 +157,20 @@ fn Duel.play_round(edit self, move: Move) -> Text {
 
   hunch = if @game.is_over() { none } else { @computer.new_hunch(@game.computer_view()) }
   screen.round(@game.your_view(), screen.Round { yours, computers, hunch })
+}
+
+fn Duel.take_back(edit self, rewind: Rewind) -> Text {
+  played = @game.rounds_played()
+  round = match rewind {
+    :last_round => if played > 0 { played } else { return screen.nothing_to_take_back }
+    :round(round) => if 1 <= round <= played { round } else { return screen.not_played("{round}") }
+    :huge_round(digits) => return screen.not_played(digits)
+  }
+
+  @game.go_back_to(round)
+  @computer = @past_computers[round - 1]
+  @past_computers.truncate(round - 1)
+  screen.back_to(@game.your_view(), round)
 }
 
 fn recipe_of(move: Move, board: Board) -> Recipe {

@@ -4,6 +4,13 @@ fn duel_with(deal: Deal, level: Level) -> Duel {
   Duel { game: Game.new(deal), computer: Computer.new(level, random.new(1)) }
 }
 
+// The cook takes over a game in which these sizes have been made.
+fn duel_after(deal: Deal, sizes: [Bundle]) -> Duel {
+  game = game_after(deal, sizes)
+  computer = Computer.new(:cook, random.new(1))
+  Duel { game, computer, past_computers: List.filled(game.rounds_played(), computer) }
+}
+
 test "a line that isn't a legal move costs no turn" {
   var duel = Duel.new(7, :cook)
   (line, reply) = each(
@@ -86,7 +93,7 @@ test "any bytes get an answer, and leave it your turn" (lines: List<List<u8>>) {
 
 test "trying and planning cost no turn, and don't give the computer's order away" {
   deal = Deal { counter: [18, 41, 48], yours: 37, computers: each(36, 40, 45) }
-  var duel = Duel { ..duel_with(deal, :cook), game: game_after(deal, [2, 4, 8, 12, 24, 32]) }
+  var duel = duel_after(deal, [2, 4, 8, 12, 24, 32])
   expect duel.answer("try 36") == "After 36, the computer could make 48 or private 37."
   expect duel.answer("try 8+1") == "After 9, the computer could make 18 or 41 or 48."
   expect duel.answer("try 48") == "After 48, no order that you know of is within reach."
@@ -100,22 +107,58 @@ test "trying and planning cost no turn, and don't give the computer's order away
 test "trying the last order says that the shop would close" {
   deal = Deal { counter: [12, 20, 21, 28, 33, 36, 41, 49], yours: 46, computers: 38 }
   sizes: List<Bundle> = [2, 3, 5, 8, 11, 12, 20, 28, 36, 41, 49, 33]
-  var duel = Duel { ..duel_with(deal, :cook), game: game_after(deal, sizes) }
+  var duel = duel_after(deal, sizes)
   expect duel.answer("try 21") == "After 21, the shop would close."
 }
 
 test "a plan goes around the last order" {
   deal = Deal { counter: [13, 16, 25, 29, 32, 40, 45, 48], yours: 46, computers: 36 }
   sizes: List<Bundle> = [2, 4, 8, 10, 16, 32, 48, 40, 9, 25, 29, 45]
-  var duel = Duel { ..duel_with(deal, :cook), game: game_after(deal, sizes) }
+  var duel = duel_after(deal, sizes)
   expect duel.answer("plan 23") == "23 takes 2 steps: 14, 23."
 }
 
 test "the computer doesn't move after you close the shop" {
   deal = Deal { counter: [12], yours: 33, computers: 40 }
-  var duel = Duel { ..duel_with(deal, :cook), game: game_after(deal, [2, 3, 4, 8]) }
+  var duel = duel_after(deal, [2, 3, 4, 8])
   expect duel.answer("12").ends_with("You win, by 12 coins to 0!")
   expect duel.is_finished() and duel.game.board.sizes == [1, 2, 3, 4, 8, 12]
+}
+
+type Step = move(u8) | undo | retry(u8)
+type Steps = List<Step> where it.size <= 24
+
+// The model keeps just the moves that still stand, and plays them in a new duel.
+test "after a take-back, it's as if those rounds had never been played" (seed: u32, steps: Steps) {
+  set_time_limit(120s)
+  level = each(Level.all)
+  var duel = Duel.new(seed, level), fresh = Duel.new(seed, level), kept = List<Bundle>()
+  for step in steps {
+    if duel.is_finished() { break }
+    (line, round) = match step {
+      :move(pick) => {
+        moves = legal_moves(duel.game.board)
+        move = moves[Int(pick) % moves.size]
+        kept.push(move)
+        expect duel.answer("{move}") == fresh.answer("{move}")
+        continue
+      }
+      :undo => ("undo", kept.size)
+      :retry(pick) => ("retry {Int(pick) % (kept.size + 2)}", Int(pick) % (kept.size + 2))
+    }
+
+    reply = duel.answer(line)
+    if 1 <= round <= kept.size {
+      kept.truncate(round - 1)
+      fresh = Duel.new(seed, level)
+      for move in kept { _ = fresh.answer("{move}") }
+      expect reply == "Back to round {round}.\n\n{fresh.answer("board")}"
+    }
+
+    for question in ["board", "history", "plan"] {
+      expect duel.answer(question) == fresh.answer(question)
+    }
+  }
 }
 
 // Two games that differ only in your order get the same moves from you. They go on even if the

@@ -139,6 +139,16 @@ pub fn Game.play(edit self, recipe: Recipe) -> Bundle {
   @board.make(recipe)
 }
 
+// A round is your move and the computer's reply, if any. Rounds count from 1.
+pub fn Game.rounds_played(self) -> Int { @board.sizes.size / 2 }
+
+// Takes back `round` and all after it.
+pub fn Game.go_back_to(edit self, round: Int) {
+  proved require 1 <= round <= @rounds_played()
+
+  @board.truncate(2 * round - 1)
+}
+
 // You make `size`. Then the computer makes just one, unless you served the last order.
 pub spec fn is_one_round(before: Game, size: Int, after: Game) -> Bool {
   at = before.board.sizes.size

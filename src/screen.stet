@@ -23,10 +23,12 @@ pub const help = """
     plan, plan 23   find a shortest way to your private order, or to any size
     board           show the board: [4] is made, 6 is in reach, a dot is neither
     history         list the rounds so far
+    undo, retry 4   take back the last round, or go back to the start of round 4
     help, quit
   """
 
 pub const not_understood = "Type a sum such as 1+1, a size such as 2, or help."
+pub const nothing_to_take_back = "There's nothing to take back."
 pub const farewell = "You hang up your apron. Come again!"
 
 const sizes_per_row = 10
@@ -156,6 +158,10 @@ pub fn rounds_so_far(view: YourView) -> Text {
 fn entry(made: Turn) -> Text {
   if made.coins > 0 { "{made.size} (+{made.coins})" } else { "{made.size}" }
 }
+
+pub fn back_to(view: YourView, number: Int) -> Text { "Back to round {number}.\n\n{status(view)}" }
+
+pub fn not_played(number: Str) -> Text { "You haven't played round {number}." }
 
 pub fn refusal(reason: Refusal) -> Text {
   match reason {

@@ -3,6 +3,7 @@
 # board and score, and works out every line that should be printed. It takes the orders from
 # deals.txt, so all that it learns from the output is the computer's moves and hunches.
 import collections
+import copy
 import functools
 import os
 import pathlib
@@ -225,10 +226,25 @@ def dawdle(game, referee, rng):
         reply = ask(game, line)
         expect_lines(reply, referee.plan(goal, reply))
 
-    typo = rng.choice(["1+", "1+1+1", "pull", "try", "plan 51", "noodle 2"])
+    typo = rng.choice(["1+", "1+1+1", "pull", "try", "plan 51", "noodle 2", "retry", "undo 2"])
     expect_lines(ask(game, typo), [NOT_UNDERSTOOD])
     expect_lines(ask(game, rng.choice(["", "board"])), referee.status())
     expect_lines(ask(game, "history"), referee.history or ["No rounds yet."])
+    number = rng.choice([-1, 0, len(referee.history) + 1, 10**30])
+    expect_lines(ask(game, f"retry {number}"), [f"You haven't played round {number}."])
+    if not referee.history:
+        expect_lines(ask(game, "undo"), ["There's nothing to take back."])
+
+
+# Takes back one round or several. `starts` has the referee as it was at the start of each round.
+def take_back(game, starts, rng):
+    number = rng.choice([len(starts), rng.randint(1, len(starts))])
+    line = rng.choice(["undo", f"retry {number}"]) if number == len(starts) else f"retry {number}"
+    seen[line.split()[0]] += 1
+    referee = starts[number - 1]
+    del starts[number - 1:]
+    expect_lines(ask(game, line), [f"Back to round {number}.", "", *referee.status()])
+    return referee
 
 
 def play(seed, level, referee):
@@ -239,8 +255,12 @@ def play(seed, level, referee):
         opening = read_reply(game)
         expect_lines(opening, [title, "", *ask(game, "help"), "", *referee.status()])
 
+        starts = []
         while not referee.is_over():
+            if starts and rng.random() < 0.1:
+                referee = take_back(game, starts, rng)
             dawdle(game, referee, rng)
+            starts.append(copy.deepcopy(referee))
             first, second = choose_move(referee, rng)
             expect_lines(ask(game, f"try {first}+{second}"), referee.preview(first + second))
             for typo in [f"{first} {second}", f"try {first} {second}"]:
@@ -257,7 +277,8 @@ for level in ["apprentice", "cook", "master"]:
         play(seed, level, Referee(counter, yours, computers))
 
 rewards = {(kind, maker) for kind in ["public", "yours", "computer's"] for maker in [YOU, COMPUTER]}
-assert seen.keys() == rewards | {"hunch", "closing try", "unfilled", "win", "loss"}, seen
+others = {"hunch", "closing try", "unfilled", "win", "loss", "undo", "retry"}
+assert seen.keys() == rewards | others, seen
 
 # A huge line is just another typo.
 flood = subprocess.run([PROGRAM], input="1 " * 5_000_000 + "\n2\n", capture_output=True, text=True)
