@@ -2,7 +2,7 @@
 
 A number-building duel for the terminal. You and the computer share a board of noodle bundles, which begins with a single strand. On your turn, pull a size to double it, or fold two together to add them. No size is made twice, and none goes over 50.
 
-Eight orders wait on the counter, and whoever makes one's exact number earns a coin a strand. Each size that you make is your rival's to use too, so a small order can be bait for a large one. You each have a private order as well. The computer guesses yours from the sizes that you make, says its hunches aloud, and takes the order if it gets there first. When the counter is empty, the richer player wins.
+Eight orders wait on the counter, and whoever makes one's exact number earns a coin a strand. Each size that you make is your rival's to use too, so a small order can be bait for a large one. You each have a private order as well. The computer guesses yours from the sizes that you make, says its hunches aloud, and takes the order if it gets there first. When the counter is empty, the richer player wins. The program then stays, so that you can take back some rounds and try again.
 
 ## Playing
 

@@ -14,16 +14,16 @@ pub type Duel {
   game: Game,
   computer: Computer,
   past_computers: List<Computer> = [],  // as it was at the start of each round
-  has_quit: Bool = false,
+  pub readonly has_quit: Bool = false,
 }
   claim @past_computers.size == @game.rounds_played()
-  // Whenever you're asked for a line, it's your turn.
+  // Whenever you're asked for a move, it's your turn.
   claim @game.is_over() or @game.to_move() == :you
   // No order is too small for a plan to go around.
   claim @game.has_no_small_order()
 
 pub fn Duel.new(seed: Int, level: Level) -> Duel {
-  claim result.game.board.sizes == [1] and not result.is_finished()
+  claim result.game.board.sizes == [1] and not result.game.is_over() and not result.has_quit
 
   // The computer starts out with nothing from the deal.
   claim identical(result.computer, Computer.new(level, random.stream(seed, 1)))
@@ -38,7 +38,11 @@ pub fn Duel.new(seed: Int, level: Level) -> Duel {
   }
 }
 
-pub fn Duel.is_finished(self) -> Bool { @has_quit or @game.is_over() }
+pub fn Duel.prompt(self) -> Text {
+  claim never panics
+
+  screen.prompt(@game.your_view())
+}
 
 pub fn Duel.status(self) -> Text {
   claim never panics except ["deep recursion"]
@@ -63,10 +67,11 @@ spec fn size_of(move: Move) -> Int {
   }
 }
 
-spec fn is_legal(move: Move, board: Board) -> Bool {
+spec fn is_legal(move: Move, game: Game) -> Bool {
+  if game.is_over() { return false }
   match move {
-    :sum_of(recipe) => board.accepts(recipe)
-    :size(size) => 1 <= size <= largest and board.can_make(size)
+    :sum_of(recipe) => game.board.accepts(recipe)
+    :size(size) => 1 <= size <= largest and game.board.can_make(size)
   }
 }
 
@@ -88,11 +93,11 @@ spec fn has_taken_back(before: Duel, rewind: Rewind, after: Duel) -> Bool {
 }
 
 pub fn Duel.answer(edit self, line: [u8]) -> Text {
-  proved require not @is_finished()
+  proved require not @has_quit
 
   // Only a legal move, a take-back or `quit` changes anything, even the computer's luck.
   claim match commands.parse(line) {
-    some(:make(move)) => if is_legal(move, old @game.board) {
+    some(:make(move)) => if is_legal(move, old @game) {
       is_one_round(old @game, size_of(move), @game) and not @has_quit
     } else {
       identical(self, old self)
@@ -103,7 +108,7 @@ pub fn Duel.answer(edit self, line: [u8]) -> Text {
   }
 
   // The proofs in secrets.stet rest on this.
-  claim if commands.parse(line) is some(:make(move)) and is_legal(move, old @game.board) {
+  claim if commands.parse(line) is some(:make(move)) and is_legal(move, old @game) {
     has_replied(old self, move, self, result)
   }
 
@@ -111,7 +116,12 @@ pub fn Duel.answer(edit self, line: [u8]) -> Text {
   claim never panics except ["deep recursion"]
   claim terminates
 
-  command = commands.parse(line) else return screen.not_understood
+  parsed = commands.parse(line)
+  if @game.is_over() and parsed is not some(:take_back(_) | :history | :help | :quit) {
+    return screen.shop_is_closed
+  }
+
+  command = parsed else return screen.not_understood
   match command {
     :make(move) => @play_round(move) catch reason { screen.refusal(reason) }
     :preview(move) => @preview(move) catch reason { screen.refusal(reason) }
@@ -138,7 +148,7 @@ fn Duel.preview(self, move: Move) -> Text {
 // Takes your turn and then the computer's, or fails with a Refusal.
 fn Duel.play_round(edit self, move: Move) -> Text {
   proved require not @game.is_over()
-  claim succeeds == is_legal(move, old @game.board)
+  claim succeeds == is_legal(move, old @game)
   claim if succeeds { is_one_round(old @game, size_of(move), @game) }
   claim if succeeds { has_replied(old self, move, self, result) }
   claim if fails { identical(self, old self) }

@@ -85,7 +85,7 @@ test "a stray space changes nothing at the last order" {
 test "any bytes get an answer, and leave it your turn" (lines: List<List<u8>>) {
   var duel = Duel.new(7, :cook)
   for line in lines {
-    if duel.is_finished() { break }
+    if duel.has_quit { break }
     expect not duel.answer(line).is_empty()
     expect duel.game.is_over() or duel.game.to_move() == :you
   }
@@ -122,7 +122,24 @@ test "the computer doesn't move after you close the shop" {
   deal = Deal { counter: [12], yours: 33, computers: 40 }
   var duel = duel_after(deal, [2, 3, 4, 8])
   expect duel.answer("12").ends_with("You win, by 12 coins to 0!")
-  expect duel.is_finished() and duel.game.board.sizes == [1, 2, 3, 4, 8, 12]
+  expect duel.game.is_over() and duel.game.board.sizes == [1, 2, 3, 4, 8, 12]
+}
+
+test "after the shop closes, only a take-back, history, help and quit work" {
+  var duel = duel_after(Deal { counter: [12], yours: 33, computers: 40 }, [2, 3, 4, 8])
+  _ = duel.answer("12")
+  for line in ["", "board", "5", "1+4", "try 5", "plan", "retry", "undo 2", "noodle"] {
+    expect duel.answer(line) == "The shop is closed."
+  }
+
+  expect duel.answer([0xff]) == "The shop is closed."
+  expect duel.answer("history").ends_with("\nRound 3: you 12 (+12)")
+  expect duel.answer("help") == screen.help and duel.answer("?") == screen.help
+  expect duel.answer("retry 4") == "You haven't played round 4."
+  expect duel.prompt() == "Undo, retry N, history or quit?"
+
+  expect duel.answer(each("undo", "retry 3")).starts_with("Back to round 3.\n\n")
+  expect duel.prompt() == "Your move?" and duel.game.board.sizes == [1, 2, 3, 4, 8]
 }
 
 type Step = move(u8) | undo | retry(u8)
@@ -134,9 +151,9 @@ test "after a take-back, it's as if those rounds had never been played" (seed: u
   level = each(Level.all)
   var duel = Duel.new(seed, level), fresh = Duel.new(seed, level), kept = List<Bundle>()
   for step in steps {
-    if duel.is_finished() { break }
     (line, round) = match step {
       :move(pick) => {
+        if duel.game.is_over() { continue }
         moves = legal_moves(duel.game.board)
         move = moves[Int(pick) % moves.size]
         kept.push(move)
@@ -155,6 +172,7 @@ test "after a take-back, it's as if those rounds had never been played" (seed: u
       expect reply == "Back to round {round}.\n\n{fresh.answer("board")}"
     }
 
+    expect duel.prompt() == fresh.prompt()
     for question in ["board", "history", "plan"] {
       expect duel.answer(question) == fresh.answer(question)
     }
@@ -171,7 +189,7 @@ test "your order has no effect on the computer until you fill it" (seed: u32, le
   other = others[rng.below(others.size)]
   var a = duel_with(deal, level), b = duel_with(Deal { ..deal, yours: other }, level)
 
-  while not a.is_finished() {
+  while not a.game.is_over() {
     moves = legal_moves(a.game.board).filter(size => size != deal.yours and size != other)
     move = rng.choice(moves) else break
     _ = a.answer("{move}")
@@ -192,7 +210,7 @@ fn questions(target: Bundle) -> List<Text> {
 // Returns how many of those there were.
 fn compare_with_twins(deal: Deal, level: Level, target: Bundle) -> Int {
   var duel = duel_with(deal, level), compared = 0
-  while not duel.is_finished() and not duel.game.board.has(deal.computers) {
+  while not duel.game.is_over() and not duel.game.board.has(deal.computers) {
     before = copy duel
     board = before.game.board
     move = chain_to(board, target).first() else legal_moves(board)[0]
@@ -209,7 +227,7 @@ fn compare_with_twins(deal: Deal, level: Level, target: Bundle) -> Int {
 
       twin_reply = twin.answer("{move}")
       after = twin.game.board
-      is_shown = twin.is_finished() or after.has(other) or after.has(deal.computers)
+      is_shown = twin.game.is_over() or after.has(other) or after.has(deal.computers)
       if after == duel.game.board and not is_shown {
         expect twin_reply == reply
         compared += 1
@@ -252,5 +270,5 @@ test "the same seed, level and moves give the same game as they always have" {
   var duel = Duel.new(seed, level)
   for turns in sizes.words().list().chunks(2) { _ = duel.answer(turns[0]) }
   expect duel.game.board.sizes[1..].map(size => "{size}").join(" ") == sizes
-  expect duel.is_finished()
+  expect duel.game.is_over()
 }

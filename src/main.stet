@@ -22,8 +22,8 @@ fn main() -> u8 {
 
   Console.print("Pull, Fold and Serve: game {seed}, against the {options.level.name}")
   Console.print("\n{screen.help}\n\n{duel.status()}")
-  while not duel.is_finished() {
-    Console.print("Your move?")
+  while not duel.has_quit {
+    Console.print(duel.prompt())
     line = input.read_line() catch e { return io.report(1, "noodles: {e}") }
     Console.print(duel.answer(line else "quit"))
   }

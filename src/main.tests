@@ -22,6 +22,15 @@ test "the end of the input quits" with scenarios {
   })
 }
 
+test "the program stays after the shop closes, until you quit or the input ends" with scenarios {
+  with_game(() => {
+    moves = "2\n5\n10\n30\n32\n25\n12\n"
+    run = run_command("--level master --seed 12", input: moves + each("", "quit\n", "q\nundo\n"))
+    expect run.exit_code == 0
+    expect run.stdout.ends_with("Undo, retry N, history or quit?\n{screen.farewell}\n")
+  })
+}
+
 test "a game's number deals it again" with scenarios {
   with_game(() => {
     fresh = run_command("", input: "2\n3\n4\n5\n").stdout

@@ -29,9 +29,14 @@ pub const help = """
 
 pub const not_understood = "Type a sum such as 1+1, a size such as 2, or help."
 pub const nothing_to_take_back = "There's nothing to take back."
+pub const shop_is_closed = "The shop is closed."
 pub const farewell = "You hang up your apron. Come again!"
 
 const sizes_per_row = 10
+
+pub fn prompt(view: YourView) -> Text {
+  if view.is_over { "Undo, retry N, history or quit?" } else { "Your move?" }
+}
 
 pub fn status(view: YourView) -> Text {
   position = Position.of(view.board.sizes)

@@ -6,7 +6,7 @@ part of duel
 // Until you fill your order, the computer makes the same moves, has the same hunches and remembers
 // the same things whatever that order is.
 pub fn your_order_stays_hidden(edit a: Duel, edit b: Duel, line: [u8]) -> ProofOnly<Bool> {
-  proved require are_alike_to_the_computer(a, b), not a.is_finished()
+  proved require are_alike_to_the_computer(a, b), not a.has_quit
   claim result
 
   _ = a.answer(line)
@@ -16,7 +16,7 @@ pub fn your_order_stays_hidden(edit a: Duel, edit b: Duel, line: [u8]) -> ProofO
   // The computer gets the same two views: one after your move, and one after its own.
   proof if is_unfilled
       and commands.parse(line) is some(:make(move))
-      and is_legal(move, old a.game.board) {
+      and is_legal(move, old a.game) {
     if after_moving(old a.game, move) is some((_, a_halfway))
         and after_moving(old b.game, move) is some((_, b_halfway)) {
       prove are_yours_unfilled(a_halfway, b_halfway)
@@ -42,7 +42,7 @@ spec fn are_alike_to_the_computer(a: Duel, b: Duel) -> Bool {
 // Until the computer's order is made or the game ends, every reply is the same whatever that order
 // is, for as long as the computer makes the same sizes.
 pub fn computers_order_stays_hidden(edit a: Duel, edit b: Duel, line: [u8]) -> ProofOnly<Bool> {
-  proved require are_alike_to_you(a, b), not a.is_finished()
+  proved require are_alike_to_you(a, b), not a.has_quit
   claim result
 
   a_reply = a.answer(line)
@@ -53,7 +53,7 @@ pub fn computers_order_stays_hidden(edit a: Duel, edit b: Duel, line: [u8]) -> P
 
   proof if is_secret {
     game.computers_order_is_hidden(a.game, b.game)
-    if commands.parse(line) is some(:make(move)) and is_legal(move, old a.game.board) {
+    if commands.parse(line) is some(:make(move)) and is_legal(move, old a.game) {
       rounds_read_alike(old a, old b, move, a, b, a_reply, b_reply)
     }
   }

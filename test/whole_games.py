@@ -17,6 +17,7 @@ DEALS = pathlib.Path(__file__).with_name("deals.txt")
 COMPUTERS_TURN = re.compile(r"The computer (?:pulls|folds) (\d+)(?: and (\d+))? into ")
 HUNCH = re.compile(r'It eyes your bundles\. "Building toward (\d+), are we\?"')
 NOT_UNDERSTOOD = "Type a sum such as 1+1, a size such as 2, or help."
+CLOSED_PROMPT = "Undo, retry N, history or quit?"
 YOU, COMPUTER = "you", "the computer"
 
 # Counts each kind of line, to show at the end that the games reached them all.
@@ -181,15 +182,20 @@ class Referee:
             self.history[-1] += f", computer {entry(COMPUTER, sum(parts))}"
         if not self.is_over() and (hunch := HUNCH.match(reply[len(lines)])):
             lines += self.hunch(int(hunch[1]))
-        return lines + [""] + (self.closing() if self.is_over() else self.status())
+        if self.is_over():
+            return lines + ["", *self.closing(), CLOSED_PROMPT]
+        return lines + ["", *self.status()]
 
 
+# Reads as far as the next prompt. One that isn't the usual prompt counts as part of the reply.
 def read_reply(game):
     lines = []
     for line in game.stdout:
         if line == "Your move?\n":
             break
         lines.append(line.removesuffix("\n"))
+        if lines[-1] == CLOSED_PROMPT:
+            break
     return lines
 
 
@@ -236,6 +242,13 @@ def dawdle(game, referee, rng):
         expect_lines(ask(game, "undo"), ["There's nothing to take back."])
 
 
+# Types lines that should leave the shop closed.
+def linger(game, referee):
+    for line in ["", "board", "plan", "retry", "noodle", *in_reach(referee.made)]:
+        expect_lines(ask(game, line), ["The shop is closed.", CLOSED_PROMPT])
+    expect_lines(ask(game, "history"), [*referee.history, CLOSED_PROMPT])
+
+
 # Takes back one round or several. `starts` has the referee as it was at the start of each round.
 def take_back(game, starts, rng):
     number = rng.choice([len(starts), rng.randint(1, len(starts))])
@@ -267,6 +280,13 @@ def play(seed, level, referee):
                 expect_lines(ask(game, typo), [NOT_UNDERSTOOD])
             reply = ask(game, rng.choice(["{}+{}", "{} + {}", "fold {} {}"]).format(first, second))
             expect_lines(reply, referee.round(first, second, reply))
+            if referee.is_over():
+                linger(game, referee)
+                if rng.random() < 0.4:
+                    seen["reopening"] += 1
+                    referee = take_back(game, starts, rng)
+
+        expect_lines(ask(game, "quit"), ["You hang up your apron. Come again!"])
 
     assert game.returncode == 0
 
@@ -277,7 +297,7 @@ for level in ["apprentice", "cook", "master"]:
         play(seed, level, Referee(counter, yours, computers))
 
 rewards = {(kind, maker) for kind in ["public", "yours", "computer's"] for maker in [YOU, COMPUTER]}
-others = {"hunch", "closing try", "unfilled", "win", "loss", "undo", "retry"}
+others = {"hunch", "closing try", "unfilled", "win", "loss", "undo", "retry", "reopening"}
 assert seen.keys() == rewards | others, seen
 
 # A huge line is just another typo.
