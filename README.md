@@ -2,7 +2,7 @@
 
 A number-building duel for the terminal. You and the computer share a board of noodle bundles, which begins with a single strand. On your turn, pull a size to double it, or fold two together to add them. No size is made twice, and none goes over 50.
 
-Eight orders wait on the counter, and whoever makes one's exact number earns a coin a strand. Each size that you make is your rival's to use too, so a small order can be bait for a large one. You each have a private order as well. The computer guesses yours from the sizes that you make, says its hunches aloud, and takes the order if it gets there first. When the counter is empty, the richer player wins. The program then stays, so that you can take back some rounds and try again.
+Eight orders wait on the counter, and whoever makes one's exact number earns a coin a strand. Each size that you make is your rival's to use too, so a small order can be bait for a large one. You each have a private order as well. The computer guesses yours from the sizes that you make, says its hunches aloud, and takes the order if it gets there first. When the counter is empty, the richer player wins. The program then names your worst slip at the counter, and stays, so that you can take back some rounds and try again.
 
 ## Playing
 
@@ -58,7 +58,7 @@ A size in brackets is made, and a bare one is within reach. This is game 7 again
 The proofs stop at the reply to a line. They leave out src/main.stet, which reads the options and your lines, and prints the title, the opening board and each reply. The title has the game's number, and playing that game again shows you the computer's order.
 
 ## What's only tested
-- That what's printed is right, including who won. A script referees 120 whole games through the built program. It's given the orders beforehand, and checks every turn, reward, board, distance, running score and verdict, and the replies to typos, refused moves, `try` and `plan`.
+- That what's printed is right, including who won. A script referees 135 whole games through the built program. It's given the orders beforehand, and checks every turn, reward, board, distance, running score and verdict, and the replies to typos, refused moves, `try` and `plan`.
 - That the search's chain is a shortest one, and that `plan` and "Steps away" ask it for the right size and print its answer.
 - That a space or a tab at any place in a typed move leaves it the same move, or not understood. That's tried for every move with sizes up to 50.
 - How well the computer guesses, how it plays the last order, and how strong each level is.

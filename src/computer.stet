@@ -124,6 +124,13 @@ fn pay_for(size: Bundle, counter: Sizes) -> Int {
   if counter.includes(size) { size } else { 0 }
 }
 
+// What making `size` earns at the counter, less the rival's best reply there, if that's above 0.
+pub fn worth_at_counter(position: Position, size: Bundle, counter: Sizes) -> Int {
+  proved require position.in_reach.holds(size)
+
+  lead_after(position, size, counter, turns_ahead: 0, low: -unbeatable, high: unbeatable)
+}
+
 // A search's numbers change by at most one bundle for each size that's made, so they stay small.
 spec fn has_room(position: Position, turns_ahead: Int, low: Int, high: Int) -> Bool {
   turns_ahead >= position.sizes_left() - largest

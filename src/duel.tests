@@ -121,7 +121,7 @@ test "a plan goes around the last order" {
 test "the computer doesn't move after you close the shop" {
   deal = Deal { counter: [12], yours: 33, computers: 40 }
   var duel = duel_after(deal, [2, 3, 4, 8])
-  expect duel.answer("12").ends_with("You win, by 12 coins to 0!")
+  expect duel.answer("12").ends_with("You win, by 12 coins to 0!\nYou made no slip at the counter.")
   expect duel.game.is_over() and duel.game.board.sizes == [1, 2, 3, 4, 8, 12]
 }
 

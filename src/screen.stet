@@ -5,6 +5,7 @@ import ./board { Bundle, Recipe, Refusal, largest }
 import ./chains { Position, Sizes }
 import ./game { Player, YourView }
 import ./history { Turn }
+import ./slips
 
 pub const help = """
   You and the computer take turns to add a bundle of noodles to a shared board.
@@ -84,7 +85,11 @@ pub fn round(view: YourView, played: Round) -> Text {
   var text = turn(view, :you, played.yours)
   if played.computers is some(recipe) { text.add("\n{turn(view, :computer, recipe)}") }
   if played.hunch is some(order) { text.add("\n{hunch(order)}") }
-  "{text}\n\n{if view.is_over { closing(view) } else { status(view) }}"
+  if view.is_over {
+    "{text}\n\n{closing(view)}\n{look_back(view)}"
+  } else {
+    "{text}\n\n{status(view)}"
+  }
 }
 
 fn turn(view: YourView, maker: Player, recipe: Recipe) -> Text {
@@ -195,4 +200,10 @@ fn closing(view: YourView) -> Text {
   )
 
   lines.join("\n")
+}
+
+fn look_back(view: YourView) -> Text {
+  slip = slips.worst(view) else return "You made no slip at the counter."
+  "Look at round {slip.round}: {slip.best} was worth {slip.margin} more at the counter"
+    + " than {slip.made}."
 }

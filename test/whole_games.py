@@ -44,13 +44,20 @@ def steps_to(made, counter, target):
     return next(steps for steps in range(50) if can_make_within(made, counter, steps, target))
 
 
+@functools.cache
+def worth(made, counter, size):
+    after = made | {size}
+    replies = [worth(after, counter, order) for order in in_reach(after) if order in counter]
+    return (size if size in counter else 0) - max([0, *replies])
+
+
 class Referee:
     def __init__(self, counter, yours, computers):
         self.counter, self.yours, self.computers = counter, yours, computers
         self.made = frozenset([1])
         self.coins = {YOU: 0, COMPUTER: 0}
         self.last_hunch, self.have_you_filled_yours = None, False
-        self.history = []
+        self.history, self.slips = [], []
 
     def is_over(self):
         return self.made.issuperset(self.counter)
@@ -130,6 +137,25 @@ class Referee:
             return lines + [f"The computer wins, by {computer} coins to {you}."]
         return lines + [f"It's a draw, at {you} coins each."]
 
+    def worths(self):
+        return {size: worth(self.made, tuple(self.counter), size) for size in in_reach(self.made)}
+
+    # Notes how much better than `size` you could do in this round.
+    def judge(self, size):
+        if size not in (self.yours, self.computers):
+            worths = self.worths()
+            best = max(sorted(worths), key=worths.get)
+            self.slips.append((worths[best] - worths[size], len(self.history) + 1, best, size))
+
+    def look_back(self):
+        margin, number, best, size = max(self.slips, key=lambda slip: slip[0])
+        if margin == 0:
+            seen["no slip"] += 1
+            return ["You made no slip at the counter."]
+        seen["slip"] += 1
+        advice = f"{best} was worth {margin} more at the counter than {size}"
+        return [f"Look at round {number}: {advice}."]
+
     # Why you can't make `size`, or none if you can.
     def refusal(self, size):
         if size > 50:
@@ -172,6 +198,7 @@ class Referee:
             coins = self.coins[maker] - before[maker]
             return f"{size} (+{coins})" if coins else str(size)
 
+        self.judge(first + second)
         lines = self.turn(YOU, first, second)
         self.history.append(f"Round {len(self.history) + 1}: you {entry(YOU, first + second)}")
         if not self.is_over():
@@ -183,7 +210,7 @@ class Referee:
         if not self.is_over() and (hunch := HUNCH.match(reply[len(lines)])):
             lines += self.hunch(int(hunch[1]))
         if self.is_over():
-            return lines + ["", *self.closing(), CLOSED_PROMPT]
+            return lines + ["", *self.closing(), *self.look_back(), CLOSED_PROMPT]
         return lines + ["", *self.status()]
 
 
@@ -213,6 +240,14 @@ def choose_move(referee, rng):
     sizes = in_reach(referee.made)
     if rng.random() < 0.5:
         sizes = sizes.intersection(referee.waiting()) or sizes
+    made = sorted(referee.made)
+    return rng.choice([(a, b) for a in made for b in made if a + b in sizes])
+
+
+# Any of the moves that are worth the most at the counter, so that there's no slip.
+def choose_best_move(referee, rng):
+    worths = referee.worths()
+    sizes = {size for size in worths if worths[size] == max(worths.values())}
     made = sorted(referee.made)
     return rng.choice([(a, b) for a in made for b in made if a + b in sizes])
 
@@ -260,7 +295,7 @@ def take_back(game, starts, rng):
     return referee
 
 
-def play(seed, level, referee):
+def play(seed, level, referee, choose):
     rng = random.Random(seed)
     command = [PROGRAM, "--seed", str(seed), "--level", level]
     with subprocess.Popen(command, stdin=PIPE, stdout=PIPE, text=True) as game:
@@ -274,7 +309,7 @@ def play(seed, level, referee):
                 referee = take_back(game, starts, rng)
             dawdle(game, referee, rng)
             starts.append(copy.deepcopy(referee))
-            first, second = choose_move(referee, rng)
+            first, second = choose(referee, rng)
             expect_lines(ask(game, f"try {first}+{second}"), referee.preview(first + second))
             for typo in [f"{first} {second}", f"try {first} {second}"]:
                 expect_lines(ask(game, typo), [NOT_UNDERSTOOD])
@@ -294,11 +329,14 @@ def play(seed, level, referee):
 for level in ["apprentice", "cook", "master"]:
     for deal in DEALS.read_text().splitlines()[1:]:
         seed, *counter, yours, computers = map(int, deal.split())
-        play(seed, level, Referee(counter, yours, computers))
+        play(seed, level, Referee(counter, yours, computers), choose_move)
+        if seed < 5:
+            play(seed, level, Referee(counter, yours, computers), choose_best_move)
 
 rewards = {(kind, maker) for kind in ["public", "yours", "computer's"] for maker in [YOU, COMPUTER]}
-others = {"hunch", "closing try", "unfilled", "win", "loss", "undo", "retry", "reopening"}
-assert seen.keys() == rewards | others, seen
+endings = {"unfilled", "win", "loss", "slip", "no slip"}
+take_backs = {"undo", "retry", "reopening"}
+assert seen.keys() == rewards | endings | take_backs | {"hunch", "closing try"}, seen
 
 # A huge line is just another typo.
 flood = subprocess.run([PROGRAM], input="1 " * 5_000_000 + "\n2\n", capture_output=True, text=True)
