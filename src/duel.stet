@@ -14,6 +14,7 @@ pub type Duel {
   game: Game,
   computer: Computer,
   past_computers: List<Computer> = [],  // as it was at the start of each round
+  taken_back: Int = 0,                  // the rounds taken back since the program started
   pub readonly has_quit: Bool = false,
 }
   claim @past_computers.size == @game.rounds_played()
@@ -113,7 +114,7 @@ pub fn Duel.answer(edit self, line: [u8]) -> Text {
   }
 
   // The searches recurse once for each size that they make, so they're never deep.
-  claim never panics except ["deep recursion"]
+  claim never panics except ["deep recursion", count_is_full]
   claim terminates
 
   parsed = commands.parse(line)
@@ -166,7 +167,7 @@ fn Duel.play_round(edit self, move: Move) -> Text {
   }
 
   hunch = if @game.is_over() { none } else { @computer.new_hunch(@game.computer_view()) }
-  screen.round(@game.your_view(), screen.Round { yours, computers, hunch })
+  screen.round(@game.your_view(), screen.Round { yours, computers, hunch }, @taken_back)
 }
 
 fn Duel.take_back(edit self, rewind: Rewind) -> Text {
@@ -177,11 +178,14 @@ fn Duel.take_back(edit self, rewind: Rewind) -> Text {
     :huge_round(digits) => return screen.not_played(digits)
   }
 
+  @taken_back = @taken_back.checked_add(played - round + 1) else count_is_full()
   @game.go_back_to(round)
   @computer = @past_computers[round - 1]
   @past_computers.truncate(round - 1)
   screen.back_to(@game.your_view(), round)
 }
+
+fn count_is_full() -> never { panic("nobody lives to take back 2^63 rounds") }
 
 fn recipe_of(move: Move, board: Board) -> Recipe {
   match move {

@@ -142,6 +142,17 @@ test "after the shop closes, only a take-back, history, help and quit work" {
   expect duel.prompt() == "Your move?" and duel.game.board.sizes == [1, 2, 3, 4, 8]
 }
 
+test "each closing gives the total of rounds taken back since the start" {
+  var duel = Duel.new(12, :master)
+  for line in ["undo", "2", "5", "retry 3", "retry 1", "2", "5", "10", "30", "32", "25"] {
+    _ = duel.answer(line)
+  }
+
+  expect duel.answer("12").contains(".\nRounds taken back: 2.\nLook at round")
+  _ = duel.answer("undo")
+  expect duel.answer("12").contains(".\nRounds taken back: 3.\nLook at round")
+}
+
 type Step = move(u8) | undo | retry(u8)
 type Steps = List<Step> where it.size <= 24
 
@@ -150,6 +161,7 @@ test "after a take-back, it's as if those rounds had never been played" (seed: u
   set_time_limit(120s)
   level = each(Level.all)
   var duel = Duel.new(seed, level), fresh = Duel.new(seed, level), kept = List<Bundle>()
+  var taken_back = 0
   for step in steps {
     (line, round) = match step {
       :move(pick) => {
@@ -157,7 +169,10 @@ test "after a take-back, it's as if those rounds had never been played" (seed: u
         moves = legal_moves(duel.game.board)
         move = moves[Int(pick) % moves.size]
         kept.push(move)
-        expect duel.answer("{move}") == fresh.answer("{move}")
+        count = "Rounds taken back: {taken_back}.\n"
+        reply = duel.answer("{move}")
+        expect reply.replace(count, "") == fresh.answer("{move}")
+        expect reply.contains(count) == (duel.game.is_over() and taken_back > 0)
         continue
       }
       :undo => ("undo", kept.size)
@@ -166,6 +181,7 @@ test "after a take-back, it's as if those rounds had never been played" (seed: u
 
     reply = duel.answer(line)
     if 1 <= round <= kept.size {
+      taken_back += kept[round - 1..].size
       kept.truncate(round - 1)
       fresh = Duel.new(seed, level)
       for move in kept { _ = fresh.answer("{move}") }

@@ -80,16 +80,15 @@ fn score(view: YourView) -> Text {
 // Your move, and what the computer did and said in return.
 pub data Round { yours: Recipe, computers: Recipe?, hunch: Bundle? }
 
-// Describes a round, given the view after it.
-pub fn round(view: YourView, played: Round) -> Text {
+// Describes a round, given the view after it and the total of rounds that were taken back.
+pub fn round(view: YourView, played: Round, taken_back: Int) -> Text {
   var text = turn(view, :you, played.yours)
   if played.computers is some(recipe) { text.add("\n{turn(view, :computer, recipe)}") }
   if played.hunch is some(order) { text.add("\n{hunch(order)}") }
-  if view.is_over {
-    "{text}\n\n{closing(view)}\n{look_back(view)}"
-  } else {
-    "{text}\n\n{status(view)}"
-  }
+  if not view.is_over { return "{text}\n\n{status(view)}" }
+
+  count = if taken_back > 0 { "Rounds taken back: {taken_back}.\n" } else { "" }
+  "{text}\n\n{closing(view)}\n{count}{look_back(view)}"
 }
 
 fn turn(view: YourView, maker: Player, recipe: Recipe) -> Text {

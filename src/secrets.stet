@@ -117,24 +117,22 @@ spec fn has_replied(before: Duel, move: Move, after: Duel, reply: Text) -> Bool 
 
   (yours, halfway) = after_moving(before.game, move) else return false
   if halfway.is_over() {
-    return identical(after.computer, before.computer)
-      and reply == told(after.game.your_view(), yours, none, none)
+    return identical(after.computer, before.computer) and reply == told(after, yours, none, none)
   }
 
   if not any next: Bundle { halfway.board.can_make(next) } { return false }
   (recipe, chooser) = after_choosing(before.computer, halfway.computer_view()) else return false
   if after.game.board.sizes != halfway.board.sizes + [recipe.first + recipe.second] { return false }
   if after.game.is_over() {
-    return identical(after.computer, chooser)
-      and reply == told(after.game.your_view(), yours, recipe, none)
+    return identical(after.computer, chooser) and reply == told(after, yours, recipe, none)
   }
 
   (hunch, guesser) = after_guessing(chooser, after.game.computer_view()) else return false
-  identical(after.computer, guesser) and reply == told(after.game.your_view(), yours, recipe, hunch)
+  identical(after.computer, guesser) and reply == told(after, yours, recipe, hunch)
 }
 
-fn told(view: game.YourView, yours: Recipe, computers: Recipe?, hunch: Bundle?) -> Text? {
-  screen.round(view, screen.Round { yours, computers, hunch })
+fn told(after: Duel, yours: Recipe, computers: Recipe?, hunch: Bundle?) -> Text? {
+  screen.round(after.game.your_view(), screen.Round { yours, computers, hunch }, after.taken_back)
 }
 
 // A claim can't make a call that edits its argument, so these three make it on a copy.

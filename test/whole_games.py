@@ -47,7 +47,9 @@ def steps_to(made, counter, target):
 @functools.cache
 def worth(made, counter, size):
     after = made | {size}
-    replies = [worth(after, counter, order) for order in in_reach(after) if order in counter]
+    waiting = [order for order in counter if order not in after]
+    exposed = [order for order in waiting if any(order - part in after for part in after)]
+    replies = [worth(after, counter, order) for order in exposed]
     return (size if size in counter else 0) - max([0, *replies])
 
 
@@ -57,7 +59,7 @@ class Referee:
         self.made = frozenset([1])
         self.coins = {YOU: 0, COMPUTER: 0}
         self.last_hunch, self.have_you_filled_yours = None, False
-        self.history, self.slips = [], []
+        self.history, self.slips, self.taken_back = [], [], 0
 
     def is_over(self):
         return self.made.issuperset(self.counter)
@@ -149,12 +151,13 @@ class Referee:
 
     def look_back(self):
         margin, number, best, size = max(self.slips, key=lambda slip: slip[0])
+        count = [f"Rounds taken back: {self.taken_back}."] if self.taken_back else []
         if margin == 0:
             seen["no slip"] += 1
-            return ["You made no slip at the counter."]
+            return count + ["You made no slip at the counter."]
         seen["slip"] += 1
         advice = f"{best} was worth {margin} more at the counter than {size}"
-        return [f"Look at round {number}: {advice}."]
+        return count + [f"Look at round {number}: {advice}."]
 
     # Why you can't make `size`, or none if you can.
     def refusal(self, size):
@@ -285,11 +288,12 @@ def linger(game, referee):
 
 
 # Takes back one round or several. `starts` has the referee as it was at the start of each round.
-def take_back(game, starts, rng):
+def take_back(game, current, starts, rng):
     number = rng.choice([len(starts), rng.randint(1, len(starts))])
     line = rng.choice(["undo", f"retry {number}"]) if number == len(starts) else f"retry {number}"
     seen[line.split()[0]] += 1
     referee = starts[number - 1]
+    referee.taken_back = current.taken_back + len(starts[number - 1:])
     del starts[number - 1:]
     expect_lines(ask(game, line), [f"Back to round {number}.", "", *referee.status()])
     return referee
@@ -306,7 +310,7 @@ def play(seed, level, referee, choose):
         starts = []
         while not referee.is_over():
             if starts and rng.random() < 0.1:
-                referee = take_back(game, starts, rng)
+                referee = take_back(game, referee, starts, rng)
             dawdle(game, referee, rng)
             starts.append(copy.deepcopy(referee))
             first, second = choose(referee, rng)
@@ -319,7 +323,7 @@ def play(seed, level, referee, choose):
                 linger(game, referee)
                 if rng.random() < 0.4:
                     seen["reopening"] += 1
-                    referee = take_back(game, starts, rng)
+                    referee = take_back(game, referee, starts, rng)
 
         expect_lines(ask(game, "quit"), ["You hang up your apron. Come again!"])
 
