@@ -26,9 +26,13 @@ test "a line that isn't a legal move costs no turn" {
 }
 
 // Types each line in turn, and checks its reply as far as the board that follows a move.
+fn Duel.expect_replies(edit self, exchanges: [(Str, Str)]) {
+  for (line, reply) in exchanges { expect @answer(line).cut_text("\n\n").0 == reply }
+}
+
 fn expect_replies(seed: Int, level: Level, exchanges: [(Str, Str)]) {
   var duel = Duel.new(seed, level)
-  for (line, reply) in exchanges { expect duel.answer(line).cut_text("\n\n").0 == reply }
+  duel.expect_replies(exchanges)
 }
 
 test "a stray space in a size costs no turn" {
@@ -123,6 +127,144 @@ test "the computer doesn't move after you close the shop" {
   var duel = duel_after(deal, [2, 3, 4, 8])
   expect duel.answer("12").ends_with("You win, by 12 coins to 0!\nYou made no slip at the counter.")
   expect duel.game.is_over() and duel.game.board.sizes == [1, 2, 3, 4, 8, 12]
+}
+
+// Makes each of these moves, and returns the last reply.
+fn Duel.make_moves(edit self, moves: Str) -> Text {
+  var reply = ""
+  for move in moves.words() { reply = @answer(move) }
+  reply
+}
+
+// The lines from the verdict on.
+fn ending(reply: Str) -> List<Text> {
+  lines = reply.lines().map(line => "{line}")
+  verdict = lines.find_where(line => line.contains(", by ")) else panic("there's no verdict")
+  copy lines[verdict..]
+}
+
+test "undo takes back a round, and the same move then gets the same reply, hunch and all" {
+  var duel = Duel.new(7, :cook)
+  expect duel.answer("history") == "No rounds yet."
+  expect duel.answer("undo") == "There's nothing to take back."
+  expect duel.answer("retry 1") == "You haven't played round 1."
+  _ = duel.make_moves("2 5")
+  board = duel.answer("board")
+  reply = duel.answer("13")
+  expect reply.contains("Building toward 39")
+
+  rounds = "Round 1: you 2, computer 3\nRound 2: you 5, computer 8"
+  expect duel.answer("history") == "{rounds}\nRound 3: you 13, computer 14 (+14)"
+  expect duel.answer("undo") == "Back to round 3.\n\n{board}"
+  expect duel.answer("history") == rounds
+  expect duel.answer("13") == reply
+  expect duel.answer("help").lines().last_items(3) == [
+    "  history         list the rounds so far",
+    "  undo, retry 4   take back the last round, or go back to the start of round 4",
+    "  help, quit",
+  ]
+}
+
+test "retry goes back to a round in the history, and to no other" {
+  var duel = Duel.new(7, :cook)
+  _ = duel.make_moves("2 5 13")
+  duel.expect_replies([
+    ("retry 0", "You haven't played round 0."),
+    ("retry 4", "You haven't played round 4."),
+    ("retry", screen.not_understood),
+    ("undo 2", screen.not_understood),
+    ("retry 1 2", screen.not_understood),
+    ("retry 2", "Back to round 2."),
+    ("4", "You pull 2 into 4.\nThe computer pulls 4 into 8."),
+    ("history", "Round 1: you 2, computer 3\nRound 2: you 4, computer 8"),
+    ("retry 1", "Back to round 1."),
+    ("undo", "There's nothing to take back."),
+    ("2", "You pull 1 into 2.\nThe computer folds 2 and 1 into 3."),
+    ("history", "Round 1: you 2, computer 3"),
+  ])
+}
+
+test "following the look back turns a lost game into a win, with a look back of its own" {
+  var duel = Duel.new(19, :cook)
+  expect ending(duel.make_moves("2 3 5 14 21 39 24 15 35 34")) == [
+    "The computer wins, by 174 coins to 143.",
+    "Look at round 5: 7 was worth 9 more at the counter than 21.",
+  ]
+  expect duel.answer("history").lines()[4..] == [
+    "Round 5: you 21 (+21), computer 42 (+42)",
+    "Round 6: you 39 (+39), computer 27 (+27)",
+    "Round 7: you 24, computer 38 (+38)",
+    "Round 8: you 15, computer 32",
+    "Round 9: you 35 (+35), computer 49 (+49)",
+    "Round 10: you 34 (+34)",
+  ]
+
+  expect duel.answer("retry 5").ends_with("you 14, computer 18")
+  expect ending(duel.make_moves("7 39 42 35 27")) == [
+    "You win, by 157 coins to 122!",
+    "Rounds taken back: 6.",
+    "Look at round 7: 11 was worth 7 more at the counter than 42.",
+  ]
+  expect duel.answer("history").lines()[4..] == [
+    "Round 5: you 7, computer 32",
+    "Round 6: you 39 (+39), computer 34 (+34)",
+    "Round 7: you 42 (+42), computer 49 (+49)",
+    "Round 8: you 35 (+35), computer 21 (+21)",
+    "Round 9: you 27 (+27)",
+  ]
+}
+
+test "a game with no slip closes twice" {
+  (verdict, praise) = ("You win, by 187 coins to 141!", "You made no slip at the counter.")
+  var duel = Duel.new(37, :apprentice)
+  expect ending(duel.make_moves("2 6 7 24 37 46 35 25 45")) == [verdict, praise]
+  for line in ["3", "try 3", "plan", "board", "", "retry"] {
+    expect duel.answer(line) == "The shop is closed."
+  }
+
+  duel.expect_replies([("retry 10", "You haven't played round 10."), ("undo", "Back to round 9.")])
+  expect ending(duel.answer("45")) == [verdict, "Rounds taken back: 1.", praise]
+}
+
+test "the computer forgets that you filled your order" {
+  var duel = Duel.new(12, :master)
+  reply = duel.make_moves("2 5 9 14 10 32 45")
+  expect duel.answer("history").ends_with("\nRound 7: you 45 (+45), computer 50 (+50)")
+  duel.expect_replies([
+    ("undo", "Back to round 7."),
+    ("plan", "45 takes 1 step: 45."),
+    ("undo", "Back to round 6."),
+  ])
+  expect duel.game.computer_view().your_filled_order is none
+  expect duel.make_moves("32 45") == reply
+  expect ending(duel.make_moves("37 30")) == [
+    "The computer wins, by 192 coins to 144.",
+    "Rounds taken back: 2.",
+    "Look at round 5: 23 was worth 16 more at the counter than 10.",
+  ]
+}
+
+test "the computer's order waits again, if you take back making it" {
+  var duel = Duel.new(11, :cook)
+  _ = duel.make_moves("2 5 12 44")
+  expect duel.answer("history").ends_with("\nRound 4: you 44 (+44), computer 46")
+  expect duel.answer("undo").ends_with("you 12, computer 22")
+  expect duel.answer("history").ends_with("\nRound 3: you 12 (+12), computer 22 (+22)")
+  expect duel.answer("7").lines()[..4] == [
+    "You fold 5 and 2 into 7.",
+    "The computer pulls 22 into 44.",
+    "That's the computer's private order! 44 coins to the computer.",
+    `It eyes your bundles. "Building toward 41, are we?"`,
+  ]
+}
+
+test "your order waits again, if you take back the round in which the computer made it" {
+  var duel = Duel.new(36, :master)
+  reply = duel.make_moves("2 6 14 38 32 24")
+  expect duel.answer("history").ends_with("\nRound 6: you 24, computer 36 (+36)")
+  expect duel.answer("retry 6").ends_with("you 84, computer 90")
+  expect duel.answer("plan") == "36 takes 2 steps: 4, 36."
+  expect duel.answer("24") == reply
 }
 
 test "after the shop closes, only a take-back, history, help and quit work" {
