@@ -76,6 +76,13 @@ spec fn is_legal(move: Move, game: Game) -> Bool {
   }
 }
 
+// A round keeps the computer as it was, for a take-back.
+spec fn has_remembered(before: Duel, after: Duel) -> Bool {
+  identical(after.past_computers, before.past_computers + [before.computer])
+    and after.taken_back == before.taken_back
+    and after.has_quit == before.has_quit
+}
+
 spec fn round_named(rewind: Rewind, game: Game) -> Int? {
   match rewind {
     :last_round => game.rounds_played()
@@ -87,7 +94,12 @@ spec fn round_named(rewind: Rewind, game: Game) -> Int? {
 // A round that's in the history is taken back with all after it, and any other changes nothing.
 spec fn has_taken_back(before: Duel, rewind: Rewind, after: Duel) -> Bool {
   if round_named(rewind, before.game) is some(round) and 1 <= round <= before.game.rounds_played() {
-    after.game.board.sizes == before.game.board.sizes[..2 * round - 1]
+    game.is_start_of(round, before.game, after.game)
+      and not after.game.is_over()
+      and identical(after.computer, before.past_computers[round - 1])
+      and identical(after.past_computers, before.past_computers[..round - 1])
+      and after.taken_back == before.taken_back + before.game.rounds_played() - round + 1
+      and after.has_quit == before.has_quit
   } else {
     identical(after, before)
   }
@@ -99,7 +111,7 @@ pub fn Duel.answer(edit self, line: [u8]) -> Text {
   // Only a legal move, a take-back or `quit` changes anything, even the computer's luck.
   claim match commands.parse(line) {
     some(:make(move)) => if is_legal(move, old @game) {
-      is_one_round(old @game, size_of(move), @game) and not @has_quit
+      is_one_round(old @game, size_of(move), @game) and has_remembered(old self, self)
     } else {
       identical(self, old self)
     }
@@ -151,6 +163,7 @@ fn Duel.play_round(edit self, move: Move) -> Text {
   proved require not @game.is_over()
   claim succeeds == is_legal(move, old @game)
   claim if succeeds { is_one_round(old @game, size_of(move), @game) }
+  claim if succeeds { has_remembered(old self, self) }
   claim if succeeds { has_replied(old self, move, self, result) }
   claim if fails { identical(self, old self) }
 
@@ -171,6 +184,8 @@ fn Duel.play_round(edit self, move: Move) -> Text {
 }
 
 fn Duel.take_back(edit self, rewind: Rewind) -> Text {
+  claim has_taken_back(old self, rewind, self)
+
   played = @game.rounds_played()
   round = match rewind {
     :last_round => if played > 0 { played } else { return screen.nothing_to_take_back }

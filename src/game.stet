@@ -56,6 +56,9 @@ pub fn maker_of(board: Board, size: Bundle) -> Player? { maker_at(try board.size
 
 // Winners and coins are read off the board and never stored, so they can't disagree with it.
 pub type Game { deal: Deal, pub readonly board: Board }
+  // The shop was open when the last size was made, so any take-back reopens it.
+  claim @board.sizes.size == 1
+    or any order in @deal.counter { not @board.sizes[..@board.sizes.size - 1].has(order) }
 
 pub fn Game.new(take deal: Deal) -> Game {
   claim result.board.sizes == [1]
@@ -145,8 +148,17 @@ pub fn Game.rounds_played(self) -> Int { @board.sizes.size / 2 }
 // Takes back `round` and all after it.
 pub fn Game.go_back_to(edit self, round: Int) {
   proved require 1 <= round <= @rounds_played()
+  claim is_start_of(round, old self, self)
+  claim not @is_over()
 
   @board.truncate(2 * round - 1)
+}
+
+// Whether `earlier` is `game` as it was at the start of `round`.
+pub spec fn is_start_of(round: Int, game: Game, earlier: Game) -> Bool {
+  earlier.deal == game.deal
+    and earlier.board.sizes.size == 2 * round - 1
+    and earlier.board.sizes.is_prefix_of(game.board.sizes)
 }
 
 // You make `size`. Then the computer makes just one, unless you served the last order.

@@ -80,8 +80,9 @@ fn score(view: YourView) -> Text {
 // Your move, and what the computer did and said in return.
 pub data Round { yours: Recipe, computers: Recipe?, hunch: Bundle? }
 
-// Describes a round, given the view after it and the total of rounds that were taken back.
-pub fn round(view: YourView, played: Round, taken_back: Int) -> Text {
+// Describes a round, given the view after it and the total of rounds that were taken back. It's
+// inline so that the proof that it can't overflow sees that both recipes were played.
+pub inline fn round(view: YourView, played: Round, taken_back: Int) -> Text {
   var text = turn(view, :you, played.yours)
   if played.computers is some(recipe) { text.add("\n{turn(view, :computer, recipe)}") }
   if played.hunch is some(order) { text.add("\n{hunch(order)}") }

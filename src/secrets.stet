@@ -36,6 +36,7 @@ spec fn are_yours_unfilled(a: Game, b: Game) -> Bool {
 spec fn are_alike_to_the_computer(a: Duel, b: Duel) -> Bool {
   game.differ_only_in_your_order(a.game, b.game)
     and identical(a.computer, b.computer)
+    and identical(a.past_computers, b.past_computers)
     and a.has_quit == b.has_quit
 }
 
@@ -65,6 +66,8 @@ spec fn are_alike_to_you(a: Duel, b: Duel) -> Bool {
   game.differ_only_in_computers_order(a.game, b.game)
     and a.computer.last_hunch == b.computer.last_hunch
     and a.has_quit == b.has_quit
+    and a.past_computers.size == b.past_computers.size
+    and every at, past in a.past_computers { past.last_hunch == b.past_computers[at].last_hunch }
 }
 
 // A round is told from your view and the hunch, and neither depends on the computer's order.
