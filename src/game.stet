@@ -98,6 +98,11 @@ spec fn earned(deal: Deal, sizes: [Bundle], player: Player) -> Int {
     + if is_theirs and is_ordered(deal, last) { last } else { 0 }
 }
 
+// What `player` earned from the first `count` sizes, or from them all if there are fewer.
+pub spec fn Game.earned_within(self, count: Int, player: Player) -> Int {
+  earned(@deal, @board.sizes[..count.clamp(0, @board.sizes.size)], player)
+}
+
 // An order pays a coin a strand.
 pub fn Game.coins(self, player: Player) -> Int {
   claim result == earned(@deal, @board.sizes, player)
