@@ -5,6 +5,7 @@ import ./board { Bundle, Recipe, largest }
 import ./chains { Position, Sizes }
 import ./game { ComputerView }
 import ./guessing { Guess, guess_order }
+import ./worths { best_reply, worth_of }
 
 // The computer tries every move for `turns_ahead` turns after its own, and then every run of orders
 // that could follow. On a careless turn, it doesn't look at what you could do at the counter.
@@ -127,6 +128,7 @@ fn pay_for(size: Bundle, counter: Sizes) -> Int {
 // What making `size` earns at the counter, less the rival's best reply there, if that's above 0.
 pub fn worth_at_counter(position: Position, size: Bundle, counter: Sizes) -> Int {
   proved require position.in_reach.holds(size)
+  claim result == worth_of(position, size, counter)
 
   lead_after(position, size, counter, turns_ahead: 0, low: -unbeatable, high: unbeatable)
 }
@@ -136,6 +138,11 @@ spec fn has_room(position: Position, turns_ahead: Int, low: Int, high: Int) -> B
   turns_ahead >= position.sizes_left() - largest
     and max(low.abs(), high.abs()) + largest * position.sizes_left()
       <= unbeatable + 2 * largest * largest
+}
+
+// Whether a search that found `lead` has the true one, or else the side of it that's out of bounds.
+spec fn is_right_within(lead: Int, truth: Int, low: Int, high: Int) -> Bool {
+  (lead <= low or lead <= truth) and (lead >= high or lead >= truth)
 }
 
 // How many more of the counter's coins the player who makes `size` gets than the rival, if both
@@ -152,6 +159,10 @@ fn lead_after(
   proved require position.in_reach.holds(size)
   proved require has_room(position, turns_ahead + 1, low, high)
   decreases (position.sizes_left(), 0)
+  claim if turns_ahead <= 0 {
+    is_right_within(result, worth_of(position, size, counter), low, high)
+  }
+
   claim result.abs() <= unbeatable + largest * position.sizes_left()
   claim never panics except ["deep recursion"]
   claim terminates
@@ -165,10 +176,15 @@ fn lead_after(
 fn best_lead(position: Position, counter: Sizes, turns_ahead: Int, low: Int, high: Int) -> Int {
   proved require has_room(position, turns_ahead, low, high)
   decreases (position.sizes_left(), 1)
+  claim if turns_ahead <= 0 {
+    is_right_within(result, best_reply(position, counter), low, high)
+  }
+
   claim result.abs() <= unbeatable + largest * position.sizes_left()
   claim never panics except ["deep recursion"]
   claim terminates
 
+  proof worths.the_best_reply_is_the_greatest(position, counter, largest)
   if position.is_closed(counter) { return 0 }
 
   // Past the last full turn, a player either serves an order or is assumed to have a harmless move.
@@ -176,8 +192,32 @@ fn best_lead(position: Position, counter: Sizes, turns_ahead: Int, low: Int, hig
   serving = position.in_reach.among(counter)
   building = if is_last { Sizes.of([]) } else { position.in_reach.except(counter) }
   var best = if is_last { 0 } else { -unbeatable }
-  for moves in [serving, building] {
+  for pass, moves in [serving, building] {
+    invariant if is_last {
+      best >= 0 and (best <= low or best <= best_reply(position, counter))
+    }
+
+    invariant every order: Bundle {
+      if is_last and best < high and pass > 0 and serving.holds(order) {
+        worth_of(position, order, counter) <= best
+      }
+    }
+
     for size in copy moves {
+      invariant if is_last {
+        best >= 0 and (best <= low or best <= best_reply(position, counter))
+      }
+
+      invariant every left: Bundle {
+        if is_last and _rest.holds(left) { serving.holds(left) }
+      }
+
+      invariant every order: Bundle {
+        if is_last and best < high and serving.holds(order) and not _rest.holds(order) {
+          worth_of(position, order, counter) <= best
+        }
+      }
+
       invariant every left: Bundle {
         if _rest.holds(left) { position.in_reach.holds(left) }
       }
