@@ -9,6 +9,8 @@ import ./computer { Computer, Level }
 import ./game { Deal, Game, is_one_round }
 import ./guessing
 import ./screen
+import ./slips { Slip }
+import ./worths { worth_of }
 
 pub type Duel {
   game: Game,
@@ -59,6 +61,33 @@ pub proof fn there_is_always_a_plan(duel: Duel, size: Bundle) {
   spec view = duel.game.your_view()
   claim screen.way_to(view, size) is some(chain)
     and Position.of(duel.game.board.sizes).can_play(chain, size, Sizes.of(view.counter))
+}
+
+// After `retry` of the round that the look back names, its move is legal, and none is worth more.
+pub proof fn the_look_back_offers_a_best_move(closed: Duel, slip: Slip, retried: Duel) {
+  require slips.worst(closed.game.your_view()) == slip
+  require has_taken_back(closed, :round(slip.round), retried)
+
+  spec position = Position.of(retried.game.board.sizes)
+  spec counter = Sizes.of(retried.game.your_view().counter)
+  claim is_legal(:size(slip.best), retried.game)
+  claim every size: Bundle {
+    if is_legal(:size(size), retried.game) {
+      worth_of(position, size, counter) <= worth_of(position, slip.best, counter)
+    }
+  }
+
+  spec view = closed.game.your_view()
+  prove retried.game.board.sizes == view.board.sizes[..2 * slip.round - 1]
+  prove every size: Bundle {
+    position.in_reach.holds(size) == retried.game.board.can_make(size)
+  } by {
+    chains.moves_in_reach_are_the_legal_ones(retried.game.board, size)
+  }
+
+  prove every size: Bundle {
+    slips.gain(view, slip.round, size) <= slips.gain(view, slip.round, slip.best)
+  }
 }
 
 spec fn size_of(move: Move) -> Int {

@@ -1,18 +1,70 @@
 // The look back: finds the round in which you gave up the most at the counter.
-import ./board { Board, Bundle, largest }
+import ./board { Bundle, largest }
 import ./chains { Position, Sizes }
 import ./computer { worth_at_counter }
 import ./game { YourView }
+import ./worths { worth_of }
 
 // In this round, `best` was worth `margin` more than the size that you made.
 pub data Slip { round: Int, made: Bundle, best: Bundle, margin: Int }
 
-// Returns the largest slip, the earliest if tied, or none if no slip is above 0.
-pub fn worst(view: YourView) -> Slip? {
+// How much more than your move `size` was worth, or 0 if it wasn't legal in that round.
+pub spec fn gain(view: YourView, round: Int, size: Bundle) -> Int {
+  opaque
+
+  if not 1 <= round <= view.board.sizes.size / 2 { return 0 }
+  position = Position.of(view.board.sizes[..2 * round - 1])
   counter = Sizes.of(view.counter)
+  if not position.in_reach.holds(size) { return 0 }
+  worth_of(position, size, counter) - worth_of(position, view.board.sizes[2 * round - 1], counter)
+}
+
+// Whether the round was played, and your move made neither private order.
+spec fn counts(view: YourView, round: Int) -> Bool {
+  1 <= round <= view.board.sizes.size / 2
+    and view.board.sizes[2 * round - 1] != view.own_order
+    and view.board.sizes[2 * round - 1] != view.computers_order
+}
+
+// Whether `slip` is its round's, above 0, with the best move there, and the smallest if tied.
+spec fn is_slip(view: YourView, slip: Slip) -> Bool {
+  1 <= slip.round <= view.board.sizes.size / 2
+    and slip.made == view.board.sizes[2 * slip.round - 1]
+    and 0 < slip.margin
+    and slip.margin == gain(view, slip.round, slip.best)
+    and every size: Bundle {
+      gain(view, slip.round, size) <= slip.margin
+        and (size >= slip.best or gain(view, slip.round, size) < slip.margin)
+    }
+}
+
+// Whether `found` is the largest slip in the rounds before `end`, and the earliest if tied.
+spec fn is_worst_before(end: Int, view: YourView, found: Slip?) -> Bool {
+  if found is some(slip)
+      and not (slip.round < end and counts(view, slip.round) and is_slip(view, slip)) {
+    return false
+  }
+
+  every round in 1..end {
+    every size: Bundle {
+      not counts(view, round) or match found {
+        none => gain(view, round, size) <= 0
+        some(slip) => gain(view, round, size) <= slip.margin
+          and (round >= slip.round or gain(view, round, size) < slip.margin)
+      }
+    }
+  }
+}
+
+// Returns none if no slip is above 0.
+pub fn worst(view: YourView) -> Slip? {
+  claim is_worst_before(view.board.sizes.size / 2 + 1, view, result)
+
   var found: Slip? = none
-  for round in 1..=view.board.sizes.size / 2 {
-    slip = slip_in(round, view.board, counter)
+  for round in 1..view.board.sizes.size / 2 + 1 {
+    invariant is_worst_before(round, view, found)
+
+    slip = slip_in(view, round)
     if slip.made == view.own_order or slip.made == view.computers_order { continue }
     if slip.margin > (found?.margin else 0) { found = slip }
   }
@@ -21,13 +73,27 @@ pub fn worst(view: YourView) -> Slip? {
 }
 
 // Of the moves that tie for best, this names the smallest, unless yours is one of them.
-fn slip_in(round: Int, board: Board, counter: Sizes) -> Slip {
-  position = Position.of(board.sizes[..2 * round - 1])
-  made = board.sizes[2 * round - 1]
+fn slip_in(view: YourView, round: Int) -> Slip {
+  proved require 1 <= round <= view.board.sizes.size / 2
+  claim result.round == round and result.made == view.board.sizes[2 * round - 1]
+  claim every size: Bundle { gain(view, round, size) <= result.margin }
+  claim result.margin == 0 or is_slip(view, result)
+
+  position = Position.of(view.board.sizes[..2 * round - 1])
+  counter = Sizes.of(view.counter)
+  made = view.board.sizes[2 * round - 1]
   worth = worth_at_counter(position, made, counter)
 
   var slip = Slip { round, made, best: made, margin: 0 }
-  for size in 1..=largest {
+  for size in 1..largest + 1 {
+    invariant slip.round == round and slip.made == made
+    invariant slip.margin == 0 or (slip.margin > 0 and slip.margin == gain(view, round, slip.best))
+    invariant slip.margin == 0 or slip.best < size
+    invariant every smaller in 1..size {
+      gain(view, round, smaller) <= slip.margin
+        and (slip.margin == 0 or smaller >= slip.best or gain(view, round, smaller) < slip.margin)
+    }
+
     if not position.in_reach.includes(size) { continue }
     margin = worth_at_counter(position, size, counter) - worth
     if margin > slip.margin { slip = Slip { round, made, best: size, margin } }
