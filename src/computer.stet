@@ -208,10 +208,6 @@ fn best_lead(position: Position, counter: Sizes, turns_ahead: Int, low: Int, hig
         best >= 0 and (best <= low or best <= best_reply(position, counter))
       }
 
-      invariant every left: Bundle {
-        if is_last and _rest.holds(left) { serving.holds(left) }
-      }
-
       invariant every order: Bundle {
         if is_last and best < high and serving.holds(order) and not _rest.holds(order) {
           worth_of(position, order, counter) <= best

@@ -62,6 +62,7 @@ pub fn worst(view: YourView) -> Slip? {
 
   var found: Slip? = none
   for round in 1..view.board.sizes.size / 2 + 1 {
+    // Only a larger slip replaces the one that's found, so a tie goes to the earlier round.
     invariant is_worst_before(round, view, found)
 
     slip = slip_in(view, round)
@@ -85,7 +86,7 @@ fn slip_in(view: YourView, round: Int) -> Slip {
   worth = worth_at_counter(position, made, counter)
 
   var slip = Slip { round, made, best: made, margin: 0 }
-  for size in 1..largest + 1 {
+  for size in 1..=largest {
     invariant slip.round == round and slip.made == made
     invariant slip.margin == 0 or (slip.margin > 0 and slip.margin == gain(view, round, slip.best))
     invariant slip.margin == 0 or slip.best < size
