@@ -346,6 +346,13 @@ assert seen.keys() == rewards | endings | take_backs | {"hunch", "closing try"},
 flood = subprocess.run([PROGRAM], input="1 " * 5_000_000 + "\n2\n", capture_output=True, text=True)
 assert flood.returncode == 0 and "You pull 1 into 2." in flood.stdout, flood.stderr
 
+# Neither a round's number nor the count of take-backs has a limit that you could reach.
+digits = "9" * 5_000_000
+lines = f"retry {digits}\n" + "2\n3\n5\n14\n21\n39\n24\n15\n35\n" + "34\nundo\n" * 10_000 + "34\n"
+long = subprocess.run([PROGRAM, "--seed", "19"], input=lines, capture_output=True, text=True)
+assert long.returncode == 0 and f"\nYou haven't played round {digits}.\n" in long.stdout
+assert "\nRounds taken back: 10000.\n" in long.stdout
+
 # Input that can't be read is an error, and not a reason to ask again forever.
 folder = os.open(".", os.O_RDONLY)
 unreadable = subprocess.run([PROGRAM], stdin=folder, capture_output=True, text=True, timeout=60)
