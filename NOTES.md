@@ -1,5 +1,8 @@
 # Notes
 
+## Open question
+Should `try` say that a move would earn the computer's private order? The ticket for `try` asks for a line whenever a move would earn coins, and that move does. But then trying each size in reach would find the order for free, which breaks rule 5, and the ticket doesn't name that rule. So rule 5 stands: that one move gets only the usual reply, and still pays if you make it.
+
 ## Rules that must always hold
 1. Every new size is the sum of two sizes already on the board.
 2. No size is made twice, unless it was taken back in between.
@@ -14,6 +17,8 @@
 11. After a take-back, every reply is just what it would be if those rounds had never been played, apart from the line that counts them.
 12. The coins in the history add up to the score.
 13. The move that the look back offers is legal after `retry` of that round, and no legal move there is worth more.
+14. Coins that `try` promises are paid if I make that move next, and a result that it gives is the verdict that I then get.
+15. `try` costs no turn, and changes nothing in the game.
 
 ## Other rules
 - The title shows the game's number, so that you can play a deal again.
@@ -32,6 +37,8 @@
 - With the last order in reach, the computer at any level serves it, unless it expects a private order to pay over twice as much. It plays for coins, and doesn't know the score.
 - A sum needs its `+` or the word `fold`. Two numbers with only blank space between them aren't understood, with `try` or without.
 - Equal coins are a draw.
+- If a move would fill an order on the counter or your private order, `try` first prints a line with the coins, and the score just after that move, before the computer replies. It has no such line for the computer's private order, even if you saw that order before a take-back.
+- If a move would close the shop, `try` says whether you would win, lose or draw, by that score.
 - A round is your move and the computer's reply, if any. Rounds count from 1.
 - `history` costs no turn. A size that paid, for a public or a private order, has its coins in brackets. Rounds that were taken back aren't listed.
 - A take-back names the round that you're about to play, and shows the board.
