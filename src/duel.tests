@@ -83,7 +83,8 @@ test "a stray space changes nothing at the last order" {
   expect duel.answer("plan 23") == "23 takes 2 steps: 14, 23."
   expect duel.answer("plan 2 3") == screen.not_understood
   expect duel.answer("1 3") == screen.not_understood
-  expect duel.answer("try 13") == "After 13, the shop would close."
+  expect duel.answer("try 13").lines()
+    == ["13 would earn you 13 coins: you 106, computer 142.", "After 13, the shop would close."]
 }
 
 test "any bytes get an answer, and leave it your turn" (lines: List<List<u8>>) {
@@ -100,7 +101,10 @@ test "trying and planning cost no turn, and don't give the computer's order away
   var duel = duel_after(deal, [2, 4, 8, 12, 24, 32])
   expect duel.answer("try 36") == "After 36, the computer could make 48 or private 37."
   expect duel.answer("try 8+1") == "After 9, the computer could make 18 or 41 or 48."
-  expect duel.answer("try 48") == "After 48, no order that you know of is within reach."
+  expect duel.answer("try 48").lines() == [
+    "48 would earn you 48 coins: you 48, computer 0.",
+    "After 48, no order that you know of is within reach.",
+  ]
   expect duel.answer("try 4+4") == "8 has been made already."
   expect duel.answer("plan") == "37 takes 2 steps: 5, 37."
   expect duel.answer("plan 40") == "40 takes 1 step: 40."
@@ -112,7 +116,53 @@ test "trying the last order says that the shop would close" {
   deal = Deal { counter: [12, 20, 21, 28, 33, 36, 41, 49], yours: 46, computers: 38 }
   sizes: List<Bundle> = [2, 3, 5, 8, 11, 12, 20, 28, 36, 41, 49, 33]
   var duel = duel_after(deal, sizes)
-  expect duel.answer("try 21") == "After 21, the shop would close."
+  expect duel.answer("try 21").lines()
+    == ["21 would earn you 21 coins: you 126, computer 114.", "After 21, the shop would close."]
+}
+
+test "try says what a move would earn, however it's typed" {
+  var duel = Duel.new(19, :cook)
+  _ = duel.make_moves("2 3 5")
+  earning = "14 would earn you 14 coins: you 14, computer 0.\nAfter 14, the computer could make 18."
+  duel.expect_replies([
+    ("try 14", earning),
+    ("try 8+6", earning),
+    ("try 7", "After 7, the computer could make 14."),
+    ("try 8", "8 has been made already."),
+    ("try 18", "No two sizes on the board add up to 18."),
+    ("try 51", "51 is too thick to lift. The largest bundle is 50."),
+  ])
+  expect duel.answer("history").lines().size == 3
+  expect duel.answer("14").starts_with("You fold 8 and 6 into 14. Served! 14 coins to you.\n")
+}
+
+test "try counts your private order, and goes by the score after a take-back" {
+  var duel = Duel.new(12, :master)
+  _ = duel.make_moves("2 5 9 14 10 32")
+  expect duel.answer("try 45").lines() == [
+    "45 would earn you 45 coins: you 77, computer 76.",
+    "After 45, the computer could make 25 or 30 or 37 or 50.",
+  ]
+  _ = duel.answer("45")
+  expect duel.answer("try 37").lines() == [
+    "37 would earn you 37 coins: you 114, computer 126.",
+    "After 37, the computer could make 25 or 30.",
+  ]
+  _ = duel.answer("retry 6")
+  expect duel.answer("try 32").lines() == [
+    "32 would earn you 32 coins: you 32, computer 32.",
+    "After 32, the computer could make 25 or 30 or 37 or 44 or private 45.",
+  ]
+}
+
+test "try promises nothing for the computer's order, though it pays, even after a take-back" {
+  var duel = Duel.new(11, :cook)
+  _ = duel.make_moves("2 5 12")
+  reply = duel.answer("try 44")
+  expect reply.starts_with("After 44, ") and reply.lines().size == 1
+  expect duel.answer("44").contains("That's the computer's private order! 44 coins to you.")
+  _ = duel.answer("undo")
+  expect duel.answer("try 44") == reply
 }
 
 test "a plan goes around the last order" {

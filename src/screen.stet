@@ -3,6 +3,7 @@
 import unicode
 import ./board { Bundle, Recipe, Refusal, largest }
 import ./chains { Position, Sizes }
+import ./forecasts
 import ./game { Player, YourView }
 import ./history { Turn }
 import ./slips
@@ -125,8 +126,17 @@ fn reward(view: YourView, maker: Player, size: Bundle) -> Text {
 
 fn hunch(order: Bundle) -> Text { "It eyes your bundles. \"Building toward {order}, are we?\"" }
 
-// Says which of the orders that you know about the computer could make after you make `size`.
+// Says what making `size` would earn you, if anything, and what could follow.
 pub fn preview(view: YourView, size: Bundle) -> Text {
+  forecast = forecasts.of(view, size)
+  if forecast.coins == 0 { return outlook(view, size) }
+
+  "{size} would earn you {forecast.coins} coins: you {forecast.your_coins},"
+    + " computer {forecast.computers_coins}.\n{outlook(view, size)}"
+}
+
+// Says which of the orders that you know about the computer could make after you make `size`.
+fn outlook(view: YourView, size: Bundle) -> Text {
   next = Position.of(view.board.sizes).after(size)
   if next.is_closed(Sizes.of(view.counter)) { return "After {size}, the shop would close." }
 

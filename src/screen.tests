@@ -77,9 +77,28 @@ test "a preview names just the orders that the game would then let the computer 
       next = after(game, size)
       replies = if next.is_over() { [] } else { legal_moves(next.board) }
       exposed = (view.counter + [view.own_order]).filter(order => replies.has(order))
-      text = preview(view, size)
+      text = preview(view, size).lines().last() else panic("there's always a reply")
       expect numbers_in(text)[1..] == exposed.map(order => Int(order))
       expect text.contains("the shop would close") == next.is_over()
+    }
+  }
+}
+
+test "a preview promises just what the game then pays for an order that you know of" (seed: u32) {
+  for game in short_game(seed) {
+    if game.to_move() != :you { continue }
+    for size in legal_moves(game.board) {
+      next = after(game, size)
+      (yours, theirs) = (next.coins(:you), next.coins(:computer))
+      paid = yours - game.coins(:you)
+      text = preview(game.your_view(), size)
+      if paid > 0 and size != game.computer_view().own_order {
+        expect text.lines().size == 2
+        expect text.lines()[0]
+          == "{size} would earn you {paid} coins: you {yours}, computer {theirs}."
+      } else {
+        expect text.lines().size == 1
+      }
     }
   }
 }

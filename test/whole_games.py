@@ -169,7 +169,18 @@ class Referee:
             return [f"No two sizes on the board add up to {size}."]
         return None
 
+    # The computer's order would pay too, but `try` mustn't give it away.
     def preview(self, size):
+        if size == self.computers:
+            seen["secret try"] += 1
+        if size not in self.waiting():
+            return self.outlook(size)
+
+        seen["private try" if size == self.yours else "public try"] += 1
+        score = f"you {self.coins[YOU] + size}, computer {self.coins[COMPUTER]}"
+        return [f"{size} would earn you {size} coins: {score}.", *self.outlook(size)]
+
+    def outlook(self, size):
         if self.made.union([size]).issuperset(self.counter):
             seen["closing try"] += 1
             return [f"After {size}, the shop would close."]
@@ -340,7 +351,8 @@ for level in ["apprentice", "cook", "master"]:
 rewards = {(kind, maker) for kind in ["public", "yours", "computer's"] for maker in [YOU, COMPUTER]}
 endings = {"unfilled", "win", "loss", "slip", "no slip"}
 take_backs = {"undo", "retry", "reopening"}
-assert seen.keys() == rewards | endings | take_backs | {"hunch", "closing try"}, seen
+tries = {"public try", "private try", "secret try", "closing try"}
+assert seen.keys() == rewards | endings | take_backs | tries | {"hunch"}, seen
 
 # A huge line is just another typo.
 flood = subprocess.run([PROGRAM], input="1 " * 5_000_000 + "\n2\n", capture_output=True, text=True)
