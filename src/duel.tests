@@ -83,8 +83,10 @@ test "a stray space changes nothing at the last order" {
   expect duel.answer("plan 23") == "23 takes 2 steps: 14, 23."
   expect duel.answer("plan 2 3") == screen.not_understood
   expect duel.answer("1 3") == screen.not_understood
-  expect duel.answer("try 13").lines()
-    == ["13 would earn you 13 coins: you 106, computer 142.", "After 13, the shop would close."]
+  expect duel.answer("try 13").lines() == [
+    "13 would earn you 13 coins: you 106, computer 142.",
+    "After 13, the shop would close, and you would lose.",
+  ]
 }
 
 test "any bytes get an answer, and leave it your turn" (lines: List<List<u8>>) {
@@ -116,8 +118,56 @@ test "trying the last order says that the shop would close" {
   deal = Deal { counter: [12, 20, 21, 28, 33, 36, 41, 49], yours: 46, computers: 38 }
   sizes: List<Bundle> = [2, 3, 5, 8, 11, 12, 20, 28, 36, 41, 49, 33]
   var duel = duel_after(deal, sizes)
-  expect duel.answer("try 21").lines()
-    == ["21 would earn you 21 coins: you 126, computer 114.", "After 21, the shop would close."]
+  expect duel.answer("try 21").lines() == [
+    "21 would earn you 21 coins: you 126, computer 114.",
+    "After 21, the shop would close, and you would win.",
+  ]
+}
+
+test "try foretells a loss" {
+  var duel = Duel.new(19, :cook)
+  _ = duel.make_moves("2 3 5 14 21 39 24 15")
+  expect duel.answer("try 35").lines() == [
+    "35 would earn you 35 coins: you 109, computer 125.",
+    "After 35, the computer could make 34 or 49.",
+  ]
+  expect duel.answer("try fold 32 2").lines() == [
+    "34 would earn you 34 coins: you 108, computer 125.",
+    "After 34, the computer could make 49 or private 35.",
+  ]
+  _ = duel.answer("35")
+  expect duel.answer("try 34").lines() == [
+    "34 would earn you 34 coins: you 143, computer 174.",
+    "After 34, the shop would close, and you would lose.",
+  ]
+  expect duel.answer("34").contains("\nThe computer wins, by 174 coins to 143.\n")
+  expect duel.answer("try 7") == "The shop is closed."
+}
+
+test "try foretells a win" {
+  var duel = Duel.new(37, :apprentice)
+  _ = duel.make_moves("2 6 7")
+  expect duel.answer("try pull 12").lines() == [
+    "24 would earn you 24 coins: you 24, computer 0.",
+    "After 24, the computer could make 11 or 18 or 30.",
+  ]
+  _ = duel.make_moves("24 37 46 35 25")
+  expect duel.answer("try 45").lines() == [
+    "45 would earn you 45 coins: you 187, computer 141.",
+    "After 45, the shop would close, and you would win.",
+  ]
+  expect duel.answer("try 5") == "After 5, the computer could make 45."
+  expect duel.answer("45").contains("\nYou win, by 187 coins to 141!\n")
+}
+
+test "try foretells a draw, where the last order makes up the difference" {
+  var duel = Duel.new(16, :cook)
+  _ = duel.make_moves("2 3 5 10 20 26 38 45 35")
+  expect duel.answer("try 15").lines() == [
+    "15 would earn you 15 coins: you 159, computer 159.",
+    "After 15, the shop would close, and it would be a draw.",
+  ]
+  expect duel.answer("15").contains("\nIt's a draw, at 159 coins each.\n")
 }
 
 test "try says what a move would earn, however it's typed" {

@@ -147,6 +147,19 @@ pub fn Game.play(edit self, recipe: Recipe) -> Bundle {
   @board.make(recipe)
 }
 
+// How the game ends for you.
+pub type Verdict = win | loss | draw
+
+pub fn verdict_for(your_coins: Int, computers_coins: Int) -> Verdict {
+  if your_coins > computers_coins {
+    :win
+  } else if your_coins < computers_coins {
+    :loss
+  } else {
+    :draw
+  }
+}
+
 // A round is your move and the computer's reply, if any. Rounds count from 1.
 pub fn Game.rounds_played(self) -> Int { @board.sizes.size / 2 }
 

@@ -4,7 +4,7 @@ import unicode
 import ./board { Bundle, Recipe, Refusal, largest }
 import ./chains { Position, Sizes }
 import ./forecasts
-import ./game { Player, YourView }
+import ./game { Player, Verdict, YourView, verdict_for }
 import ./history { Turn }
 import ./slips
 
@@ -129,17 +129,27 @@ fn hunch(order: Bundle) -> Text { "It eyes your bundles. \"Building toward {orde
 // Says what making `size` would earn you, if anything, and what could follow.
 pub fn preview(view: YourView, size: Bundle) -> Text {
   forecast = forecasts.of(view, size)
-  if forecast.coins == 0 { return outlook(view, size) }
+  outlook = if forecast.verdict is some(verdict) {
+    "After {size}, the shop would close, and {prospect(verdict)}."
+  } else {
+    threats(view, size)
+  }
+
+  if forecast.coins == 0 { return outlook }
 
   "{size} would earn you {forecast.coins} coins: you {forecast.your_coins},"
-    + " computer {forecast.computers_coins}.\n{outlook(view, size)}"
+    + " computer {forecast.computers_coins}.\n{outlook}"
+}
+
+table prospect(verdict: Verdict) -> Str {
+  :win  => "you would win"
+  :loss => "you would lose"
+  :draw => "it would be a draw"
 }
 
 // Says which of the orders that you know about the computer could make after you make `size`.
-fn outlook(view: YourView, size: Bundle) -> Text {
+fn threats(view: YourView, size: Bundle) -> Text {
   next = Position.of(view.board.sizes).after(size)
-  if next.is_closed(Sizes.of(view.counter)) { return "After {size}, the shop would close." }
-
   exposed = (view.counter + [view.own_order]).filter(order => next.in_reach.includes(order))
   if exposed.is_empty() {
     return "After {size}, no order that you know of is within reach."
@@ -199,15 +209,11 @@ fn closing(view: YourView) -> Text {
   }
 
   (yours, theirs) = (view.your_coins, view.computers_coins)
-  lines.push(
-    if yours > theirs {
-      "You win, by {yours} coins to {theirs}!"
-    } else if yours < theirs {
-      "The computer wins, by {theirs} coins to {yours}."
-    } else {
-      "It's a draw, at {yours} coins each."
-    }
-  )
+  lines.push(match verdict_for(yours, theirs) {
+    :win => "You win, by {yours} coins to {theirs}!"
+    :loss => "The computer wins, by {theirs} coins to {yours}."
+    :draw => "It's a draw, at {yours} coins each."
+  })
 
   lines.join("\n")
 }

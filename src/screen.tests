@@ -84,7 +84,7 @@ test "a preview names just the orders that the game would then let the computer 
   }
 }
 
-test "a preview promises just what the game then pays for an order that you know of" (seed: u32) {
+test "a preview gives the game's own result, and its coins for an order that you know" (seed: u32) {
   for game in short_game(seed) {
     if game.to_move() != :you { continue }
     for size in legal_moves(game.board) {
@@ -99,6 +99,10 @@ test "a preview promises just what the game then pays for an order that you know
       } else {
         expect text.lines().size == 1
       }
+
+      expect text.ends_with(", and you would win.") == (next.is_over() and yours > theirs)
+      expect text.ends_with(", and you would lose.") == (next.is_over() and yours < theirs)
+      expect text.ends_with(", and it would be a draw.") == (next.is_over() and yours == theirs)
     }
   }
 }

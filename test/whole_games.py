@@ -182,8 +182,12 @@ class Referee:
 
     def outlook(self, size):
         if self.made.union([size]).issuperset(self.counter):
-            seen["closing try"] += 1
-            return [f"After {size}, the shop would close."]
+            lead = self.coins[YOU] + size - self.coins[COMPUTER]
+            if lead == 0:
+                return [f"After {size}, the shop would close, and it would be a draw."]
+            result = "you would win" if lead > 0 else "you would lose"
+            seen[result] += 1
+            return [f"After {size}, the shop would close, and {result}."]
 
         reach = in_reach(self.made | {size})
         exposed = " or ".join(self.label(order) for order in self.waiting() if order in reach)
@@ -351,7 +355,7 @@ for level in ["apprentice", "cook", "master"]:
 rewards = {(kind, maker) for kind in ["public", "yours", "computer's"] for maker in [YOU, COMPUTER]}
 endings = {"unfilled", "win", "loss", "slip", "no slip"}
 take_backs = {"undo", "retry", "reopening"}
-tries = {"public try", "private try", "secret try", "closing try"}
+tries = {"public try", "private try", "secret try", "you would win", "you would lose"}
 assert seen.keys() == rewards | endings | take_backs | tries | {"hunch"}, seen
 
 # A huge line is just another typo.
