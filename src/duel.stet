@@ -1,11 +1,12 @@
 // One game against the computer, as a conversation: a line goes in, and a reply comes out.
-part secrets, take_backs
+part promises, secrets, take_backs
 
 import random
 import ./board { Board, Bundle, Recipe, Refusal, largest }
 import ./chains { Position, Sizes }
 import ./commands { Move, Rewind }
 import ./computer { Computer, Level }
+import ./forecasts
 import ./game { Deal, Game, is_one_round }
 import ./guessing
 import ./screen
@@ -152,6 +153,11 @@ pub fn Duel.answer(edit self, line: [u8]) -> Text {
   // The proofs in secrets.stet rest on this.
   claim if commands.parse(line) is some(:make(move)) and is_legal(move, old @game) {
     has_replied(old self, move, self, result)
+  }
+
+  // The proof in promises.stet rests on this.
+  claim if commands.parse(line) is some(:preview(move)) and is_legal(move, old @game) {
+    result == screen.preview(@game.your_view(), size_of(move))
   }
 
   // The searches recurse once for each size that they make, so they're never deep.

@@ -91,6 +91,8 @@ spec fn is_ordered(deal: Deal, size: Int) -> Bool {
 }
 
 spec fn earned(deal: Deal, sizes: [Bundle], player: Player) -> Int {
+  claim result <= largest * sizes.size
+
   if sizes.size <= 1 { return 0 }
   last = sizes[sizes.size - 1]
   is_theirs = (sizes.size % 2 == 0) == (player == :you)
@@ -151,6 +153,9 @@ pub fn Game.play(edit self, recipe: Recipe) -> Bundle {
 pub type Verdict = win | loss | draw
 
 pub fn verdict_for(your_coins: Int, computers_coins: Int) -> Verdict {
+  claim (result == :win) == (your_coins > computers_coins)
+  claim (result == :draw) == (your_coins == computers_coins)
+
   if your_coins > computers_coins {
     :win
   } else if your_coins < computers_coins {
@@ -237,6 +242,8 @@ pub data YourView {
   computers_coins: Int,
   is_over: Bool,
 }
+  // No size pays more than the largest, so adding a move's coins can't overflow.
+  where your_coins <= largest * board.sizes.size
 
 pub fn Game.your_view(self) -> YourView {
   claim result.computers_order
