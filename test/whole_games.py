@@ -369,6 +369,14 @@ long = subprocess.run([PROGRAM, "--seed", "19"], input=lines, capture_output=Tru
 assert long.returncode == 0 and f"\nYou haven't played round {digits}.\n" in long.stdout
 assert "\nRounds taken back: 10000.\n" in long.stdout
 
+# However long or often you try the last order, the promise is the same, and it's kept.
+lines = "2\n3\n5\n10\n20\n26\n38\n45\n35\n" + f"try{' ' * 5_000_000}15\n" + "try 15\n" * 10_000
+lines += "15\n"
+tried = subprocess.run([PROGRAM, "--seed", "16"], input=lines, capture_output=True, text=True)
+promise = "15 would earn you 15 coins: you 159, computer 159.\nAfter 15, the shop would close,"
+assert tried.stdout.count(f"\n{promise} and it would be a draw.\n") == 10_001
+assert tried.returncode == 0 and "\nIt's a draw, at 159 coins each.\n" in tried.stdout
+
 # Input that can't be read is an error, and not a reason to ask again forever.
 folder = os.open(".", os.O_RDONLY)
 unreadable = subprocess.run([PROGRAM], stdin=folder, capture_output=True, text=True, timeout=60)
