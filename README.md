@@ -15,7 +15,7 @@ Eight orders wait on the counter, and whoever makes one's exact number earns a c
 | `4+2` or `fold 4 2` | add two sizes |
 | `4+4` or `pull 4` | double a size |
 | `6` | make a size from any two that add up to it |
-| `try 6` | see which orders that move would leave within reach, or that it would close the shop |
+| `try 6` | see what that move would earn, and which orders it would leave within reach, or the result if it would close the shop |
 | `plan` or `plan 23` | find a shortest way to your private order, or to any size |
 | `history` | list the rounds so far, with the coins that each earned |
 | `undo` or `retry 4` | take back the last round, or go back to the start of round 4 |
@@ -35,6 +35,11 @@ A size in brackets is made, and a bare one is within reach. This is game 7 again
     Orders      14  17  25  30  35  40  41  46  private 33
     Steps away   2   2   3   3   3   3   4   4           3
     Coins       you 0, computer 0
+
+If a move would earn you coins, `try` gives the score just after it, before the computer replies. It keeps quiet about the computer's private order, so that move pays although `try` promises nothing. This is game 19, after `2`, `3`, `5` and `try 14`:
+
+    14 would earn you 14 coins: you 14, computer 0.
+    After 14, the computer could make 18.
 
 When the shop closes, the look back names the round in which you gave up the most at the counter, and `retry` takes you there. It counts only public orders, and follows each run of them to its end:
 
@@ -56,6 +61,10 @@ When the shop closes, the look back names the round in which you gave up the mos
 - A line that's read as anything else, apart from a take-back, leaves the whole duel as it was, down to the computer's random numbers. That covers a line that isn't understood, a refused move, `try`, `plan`, `board`, `history` and `help`, and any move once the shop is closed. All that `quit` does is end the duel.
 - A move's first word has to be a number, `pull` or `fold`. If a stray space breaks any word of a move in two, as in `1 3` for `13`, the line isn't understood, with `try` or without. Splitting the line into words, and which numbers a move takes from them, are only tested.
 - Dealing, drawing the board and answering a line never crash or loop forever, given enough memory and stack, and fewer than 2^63 rounds taken back. In particular, the computer always finds a legal move, since the sizes that it considers are exactly the legal ones.
+
+**What `try` promises** (src/forecasts.stet, src/promises.stet)
+- If you try a legal move and then make it, however you type each, you're paid exactly the coins in the forecast behind `try`'s reply. The one exception is the computer's private order, for which the forecast has no coins. The forecast's score is the score before the move, with those coins added to yours.
+- The forecast has a result just when your move closes the shop. Its score is then the final score, and the result is a win if you have more coins, a draw if they're equal, and otherwise a loss. Putting the forecast and the closing's verdict into words is only tested.
 
 **Looking back, and going back** (src/history.stet, src/take_backs.stet, src/slips.stet)
 - Each player's coins in the rounds behind `history` add up to that player's score.
