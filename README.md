@@ -48,6 +48,8 @@ When the shop closes, the look back names the round in which you gave up the mos
     Undo, retry N, history or quit?
 
 ## What's proved
+These rules are proved of the game's state, and of the numbers behind each reply. Putting those numbers into words is only tested, and so is most of how a typed line is read. The proofs also leave out src/main.stet, which reads the options and your lines, and does the printing.
+
 **The board and the orders**
 - Every new size is the sum of two sizes already on the board, and none is on it twice. While the shop is open, every such sum that is new and at most 50 is accepted.
 - A turn earns coins only if it makes an order's exact number. They go to the player who made it, a coin a strand.
@@ -59,28 +61,31 @@ When the shop closes, the look back names the round in which you gave up the mos
 - Whenever you're asked for a move, it's your turn.
 - A line that's read as a legal move makes that size. The computer then makes exactly one legal move, unless you served the last order.
 - A line that's read as anything else, apart from a take-back, leaves the whole duel as it was, down to the computer's random numbers. That covers a line that isn't understood, a refused move, `try`, `plan`, `board`, `history` and `help`, and any move once the shop is closed. All that `quit` does is end the duel.
-- A move's first word has to be a number, `pull` or `fold`. If a stray space breaks any word of a move in two, as in `1 3` for `13`, the line isn't understood, with `try` or without. Splitting the line into words, and which numbers a move takes from them, are only tested.
+- A move's first word has to be a number, `pull` or `fold`. If a stray space breaks any word of a move in two, as in `1 3` for `13`, the line isn't understood, with `try` or without.
 - Dealing, drawing the board and answering a line never crash or loop forever, given enough memory and stack, and fewer than 2^63 rounds taken back. In particular, the computer always finds a legal move, since the sizes that it considers are exactly the legal ones.
 
 **What `try` promises** (src/forecasts.stet, src/promises.stet)
-- If you try a legal move and then make it, however you type each, you're paid exactly the coins in the forecast behind `try`'s reply. The one exception is the computer's private order, for which the forecast has no coins. The forecast's score is the score before the move, with those coins added to yours.
-- The forecast has a result just when your move closes the shop. Its score is then the final score, and the result is a win if you have more coins, a draw if they're equal, and otherwise a loss. Putting the forecast and the closing's verdict into words is only tested.
+- If you try a legal move and then make it, however you type each, you're paid exactly the coins that `try` worked out. The one exception is the computer's private order, which pays although `try` counts nothing for it. The score that `try` works out is the present one, with its coins added to yours.
+- `try` works out a result if your move would close the shop, and only then. Its score is then the final score. The result is a win if you have more coins, a draw if they're equal, and otherwise a loss.
+- Which orders `try` lists as within the computer's reach is only tested.
 
 **Looking back, and going back** (src/history.stet, src/take_backs.stet, src/slips.stet)
 - Each player's coins in the rounds behind `history` add up to that player's score.
 - A line that's read as a take-back of a round in the history puts the whole duel back as it was at the start of that round, with the shop open, down to the computer's hunch and random numbers. Only the count of rounds taken back differs, and it grows by just that many. A take-back of any other round changes nothing.
 - That count has no effect on the rest of the game, or on any reply but one that closes the shop.
-- The search behind the look back finds the largest slip, the earliest if tied, and its best move, the smallest if tied. It skips just the rounds where you made a private order, and finds none only if no other round has a slip above 0. After `retry` of that round, the move is legal, and no legal move is worth more.
+- The look back finds your largest slip, the earliest if tied. A slip is how much more at the counter the best move was worth than yours. It skips just the rounds where you made a private order, and finds no slip only if no other round has one.
+- The move that it offers is legal after `retry` of that round. No legal move is worth more at the counter, and it's the smallest if tied. It may not be the best move for winning, since its worth counts only the run of public orders that starts at once. It can even give away your private order.
 
 **The private orders** (src/secrets.stet)
 - Until you fill your order, the computer's moves, its hunches and all that it remembers are the same whatever that order is, even if the computer has made that number. The deal and the computer's random numbers do come from one seed, and the proof doesn't say that one couldn't be worked out from the other.
 - Until someone makes the computer's order or the game ends, the reply to every line is the same whatever that order is, hunches included, as long as the computer makes the same sizes. It builds toward its order, so its moves can still give that away.
 
-The proofs stop at the reply to a line. They leave out src/main.stet, which reads the options and your lines, and prints the title, the opening board, the prompts and each reply. The title has the game's number, and playing that game again shows you the computer's order. Nor can a take-back make you forget an order that you've been shown.
+You can still find out the computer's order. Make a size to see whether it pays, and `undo` it if it doesn't. Or finish the game, and then take rounds back or play it again by the number in its title.
 
 ## What's only tested
 - That what's printed is right, including who won. A script referees 135 whole games through the built program. It's given the orders beforehand, and checks every turn, reward, board, distance, running score, prompt, verdict and look back, and the replies to typos, refused moves, `try`, `plan`, `history`, take-backs and lines typed after the shop closes.
-- That a closing after a take-back differs only in the line that counts the rounds, and that `undo` and `retry N` are read right.
+- That a closing after a take-back differs only in the line that counts the rounds.
+- That a line is split into the right words, and read as the command and the numbers that you meant.
 - That the search's chain is a shortest one, and that `plan` and "Steps away" ask it for the right size and print its answer.
 - That a space or a tab at any place in a typed move leaves it the same move, or not understood. That's tried for every move with sizes up to 50.
 - How well the computer guesses, how it plays the last order, and how strong each level is.
