@@ -1,5 +1,5 @@
 // One game against the computer, as a conversation: a line goes in, and a reply comes out.
-part promises, secrets, take_backs
+part endings, promises, secrets, take_backs
 
 import random
 import ./board { Board, Bundle, Recipe, Refusal, largest }

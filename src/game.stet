@@ -215,6 +215,18 @@ pub fn Game.computer_view(self) -> ComputerView {
   }
 }
 
+// Whether `last` is the only order that's left on the counter, and is a legal move.
+pub spec fn ComputerView.is_last_in_reach(self, last: Bundle) -> Bool {
+  @counter.has(last)
+    and @board.can_make(last)
+    and every order in @counter { order == last or @board.has(order) }
+}
+
+// What the computer got for your private order, which it isn't told of.
+pub spec fn Game.untold_coins(self) -> Int {
+  if maker_of(@board, @deal.yours) == :computer { @deal.yours } else { 0 }
+}
+
 pub spec fn have_you_filled_yours(game: Game) -> Bool {
   any at, size in game.board.sizes { at % 2 == 1 and size == game.deal.yours }
 }
