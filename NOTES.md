@@ -7,18 +7,19 @@ Should `try` say that a move would earn the computer's private order? The ticket
 1. Every new size is the sum of two sizes already on the board.
 2. No size is made twice, unless it was taken back in between.
 3. An order is awarded only for its exact number, once, to whoever made it. If that round is taken back, the coins come off the score and the order waits again.
-4. The computer never sees my private order before I fill it. If I take that round back, it forgets the order.
+4. The computer never sees my private order before I fill it, even when it has taken it. If I take that round back, it forgets the order.
 5. I'm not shown the computer's private order until someone makes it or the game ends. Its moves may hint at that order, but nothing else that's printed depends on it. This is about what one game prints, since someone who plays a deal again, or takes back the round that showed it, knows it already.
 6. A typo or a refused move never costs me my turn.
 7. Until the shop closes, there's always a move to make.
 8. While the shop is open, `plan` finds a way to any size up to 50 that isn't made yet.
-9. The same seed, level and moves give the same game, from one version to the next.
+9. The same seed, level and moves give the same game, from one version to the next. The one exception is an ending in which an older version broke rule 16.
 10. A stray space, anywhere in a move, never turns it into a different move.
 11. After a take-back, every reply is just what it would be if those rounds had never been played, apart from the line that counts them.
 12. The coins in the history add up to the score.
 13. The move that the look back offers is legal after `retry` of that round, and no legal move there is worth more.
 14. Coins that `try` promises are paid if I make that move next, and a result that it gives is the verdict that I then get.
 15. `try` costs no turn, and changes nothing in the game.
+16. With the last order in its reach, the computer never passes up a win that it knows of.
 
 ## Other rules
 - The title shows the game's number, so that you can play a deal again.
@@ -34,7 +35,8 @@ Should `try` say that a move would earn the computer's private order? The ticket
 - A plan, and the count of steps away, never goes through the last public order, since that would close the shop.
 - A hunch may name the computer's own order, since it uses only what you both know. The computer does rule that order out when it picks a move.
 - The computer doesn't say the same hunch twice in a row, and says none once you've filled your order.
-- With the last order in reach, the computer at any level serves it, unless it expects a private order to pay over twice as much. It plays for coins, and doesn't know the score.
+- With the last order in reach, the computer at any level serves it if that would leave it with more coins than you. A draw isn't enough. It goes by all of your coins, and all of its own but any that it got for your private order.
+- Where serving the last order wouldn't win, the computer still serves it, unless it expects a private order to pay over twice as much.
 - A sum needs its `+` or the word `fold`. Two numbers with only blank space between them aren't understood, with `try` or without.
 - Equal coins are a draw.
 - If a move would fill an order on the counter or your private order, `try` first prints a line with the coins, and the score just after that move, before the computer replies. It has no such line for the computer's private order, even if you saw that order before a take-back.

@@ -30,6 +30,7 @@ pub fn Computer.choose_recipe(edit self, view: ComputerView) -> Recipe {
   // The size alone decides how it's made, so the recipe tells you nothing more.
   claim view.board.recipe_for(result.first + result.second) == result
   claim @last_hunch == old @last_hunch
+  claim minds_the_last_order(view, result.first + result.second)
 
   size = choose_size(view, @level, edit @rng)
   view.board.recipe_for(size) else panic("the computer chose a size that's out of reach")
@@ -44,10 +45,25 @@ pub fn Computer.new_hunch(edit self, view: ComputerView) -> Bundle? {
   order
 }
 
+// With the last order in reach, the computer doesn't pass up a win that it knows of.
+pub spec fn minds_the_last_order(view: ComputerView, size: Int) -> Bool {
+  every last: Bundle {
+    if view.is_last_in_reach(last) and size != last {
+      view.known_coins(:computer) + last <= view.known_coins(:you)
+    }
+  }
+}
+
 fn choose_size(view: ComputerView, level: Level, edit rng: random.Rng) -> Bundle {
   proved require any size: Bundle { view.board.can_make(size) }
   claim view.board.can_make(result)
+  claim minds_the_last_order(view, result)
   claim terminates
+
+  last_order = last_in_reach(view)
+  if last_order is some(last) and view.known_coins(:computer) + last > view.known_coins(:you) {
+    return last
+  }
 
   position = Position.of(view.board.sizes)
   counter = Sizes.of(view.counter)
@@ -55,9 +71,7 @@ fn choose_size(view: ComputerView, level: Level, edit rng: random.Rng) -> Bundle
 
   // Once either player could close the shop, it takes care, and only counts on a private order that
   // it makes now.
-  is_last_call = view.counter.any(
-    order => position.in_reach.includes(order) and position.after(order).is_closed(counter)
-  )
+  is_last_call = last_order is not none
   is_careless = rng.chance(level.careless_chance) and not is_last_call
 
   prove every size: Bundle { position.in_reach.holds(size) == view.board.can_make(size) } by {
@@ -91,6 +105,14 @@ fn choose_size(view: ComputerView, level: Level, edit rng: random.Rng) -> Bundle
 
   (best, _) = options.max_by(option => option.1) else panic("there's a move while an order waits")
   best
+}
+
+fn last_in_reach(view: ComputerView) -> Bundle? {
+  claim every last: Bundle { (result == last) == view.is_last_in_reach(last) }
+
+  last = try view.counter.first_where(order => not view.board.has(order))
+  is_only = view.counter.all(order => order == last or view.board.has(order))
+  if is_only and view.board.recipe_for(last) is not none { last } else { none }
 }
 
 // What making `size` earns from the computer's private order, or from the ones you might have.

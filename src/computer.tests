@@ -1,4 +1,4 @@
-import ./game { Deal, Game }
+import ./game { Deal, Game, maker_of }
 import ./helpers { after, board_from, game_after, legal_moves, make, short_game }
 
 fn masters_choice(deal: Deal, sizes: [Bundle]) -> Bundle {
@@ -35,7 +35,14 @@ test "it doesn't close the shop on a private order that's worth far more" {
 
 test "it doesn't put its own order off for a guess at yours, when you could close the shop" {
   deal = Deal { counter: [14, 18, 24, 26, 32, 39, 43, 48], yours: 37, computers: 47 }
-  expect masters_choice(deal, [2, 3, 4, 8, 5, 16, 32, 48, 24, 26, 18, 31, 39, 43, 12]) == 47
+  expect masters_choice(deal, [2, 3, 4, 8, 5, 16, 32, 24, 48, 26, 18, 31, 39, 43, 12]) == 47
+}
+
+test "no level passes up a win, even for a private order that's worth far more" {
+  var rng = random.new(each(0..10))
+  deal = Deal { counter: [14, 18, 24, 26, 32, 39, 43, 48], yours: 37, computers: 47 }
+  game = game_after(deal, [2, 3, 4, 8, 5, 16, 32, 48, 24, 26, 18, 31, 39, 43, 12])
+  expect choose_size(game.computer_view(), each(Level.all), edit rng) == 14
 }
 
 test "no level leaves you the last order for a private one that's only a little larger" {
@@ -63,7 +70,7 @@ fn expected_lead(game: Game, size: Bundle, last_order: Bundle) -> F64 {
 }
 
 // Its tie-breaker is worth up to half a coin.
-test "with the last order in reach, its move ends the game best" (seed: u32, level: Level) {
+test "with the last order in reach, it wins, or else ends the game best" (seed: u32, level: Level) {
   var rng = random.new(seed)
   for game in short_game(seed).last_items(4) {
     moves = legal_moves(game.board)
@@ -71,6 +78,13 @@ test "with the last order in reach, its move ends the game best" (seed: u32, lev
     if game.to_move() == :you { continue }
 
     choice = choose_size(game.computer_view(), level, edit rng)
+    yours = game.your_view().own_order
+    untold = if maker_of(game.board, yours) == :computer { yours } else { 0 }
+    if final_lead(game, last_order, last_order) > F64(untold) {
+      expect choice == last_order
+      continue
+    }
+
     lead = expected_lead(game, choice, last_order)
     for size in moves { expect expected_lead(game, size, last_order) <= lead + 0.5 }
   }

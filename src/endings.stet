@@ -14,7 +14,15 @@ pub fn the_computer_takes_a_known_win(
   proved require halfway.coins(:computer) - halfway.untold_coins() + last > halfway.coins(:you)
   claim result
 
-  _ = duel.answer(line)
+  reply = duel.answer(line)
+  proof if commands.parse(line) is some(:make(move)) {
+    the_reply_is_its_choice(old duel, move, halfway, duel, reply, last)
+  }
+
+  prove duel.game.board.sizes == halfway.board.sizes + [last]
+  prove duel.game.board.sizes[..halfway.board.sizes.size] == halfway.board.sizes
+  prove duel.game.coins(:you) == halfway.coins(:you)
+  prove duel.game.coins(:computer) == halfway.coins(:computer) + last
   proof_only(
     duel.game.board.sizes == halfway.board.sizes + [last]
       and duel.game.is_over()
@@ -27,4 +35,27 @@ spec fn leads_to(duel: Duel, line: [u8], halfway: Game) -> Bool {
     and is_legal(move, duel.game)
     and after_moving(duel.game, move) is some((_, moved))
     and identical(moved, halfway)
+}
+
+// The computer's reply is the size that it chose, so it minds the last order.
+proof fn the_reply_is_its_choice(
+  before: Duel,
+  move: Move,
+  halfway: Game,
+  after: Duel,
+  reply: Text,
+  last: Bundle,
+) {
+  require after_moving(before.game, move) is some((_, moved)) and identical(moved, halfway)
+  require has_replied(before, move, after, reply), halfway.computer_view().is_last_in_reach(last)
+
+  claim after.game.board.sizes.last() is some(size)
+    and after.game.board.sizes == halfway.board.sizes + [size]
+    and computer.minds_the_last_order(halfway.computer_view(), size)
+
+  prove not halfway.is_over() and halfway.board.can_make(last)
+
+  if after_choosing(before.computer, halfway.computer_view()) is some((recipe, _)) {
+    prove computer.minds_the_last_order(halfway.computer_view(), recipe.first + recipe.second)
+  }
 }

@@ -196,7 +196,7 @@ pub spec fn is_one_round(before: Game, size: Int, after: Game) -> Bool {
 }
 
 // All that the computer is told. It has no score, since that would give your order away if the
-// computer made it.
+// computer made it. It adds up the coins for the orders that it knows of.
 pub data ComputerView {
   board: Board,
   counter: List<Bundle>,
@@ -220,6 +220,36 @@ pub spec fn ComputerView.is_last_in_reach(self, last: Bundle) -> Bool {
   @counter.has(last)
     and @board.can_make(last)
     and every order in @counter { order == last or @board.has(order) }
+}
+
+// What `player` has earned, as far as the computer knows. That's all but the untold coins.
+pub fn ComputerView.known_coins(self, player: Player) -> Int {
+  claim 0 <= result <= largest * @board.sizes.size
+  claim every game: Game {
+    if self == game.computer_view() {
+      result == game.coins(player) - if player == :computer { game.untold_coins() } else { 0 }
+    }
+  }
+
+  var coins = 0
+  for at, size in @board.sizes {
+    invariant every game: Game {
+      if self == game.computer_view() {
+        coins
+          == earned(game.deal, @board.sizes[..at], player)
+            - if player == :computer and @board.sizes[..at].has(game.deal.yours) {
+              game.untold_coins()
+            } else {
+              0
+            }
+      }
+    }
+
+    is_order = @counter.has(size) or size == @own_order or size == @your_filled_order
+    if maker_at(at) == player and is_order { coins += size }
+  }
+
+  coins
 }
 
 // What the computer got for your private order, which it isn't told of.
