@@ -560,3 +560,26 @@ test "it doesn't count the coins that it got for your order toward a win" {
   expect reply.lines()[1] == "The computer folds 28 and 15 into 43."
   expect ending(duel.answer("18"))[0] == "The computer wins, by 162 coins to 151."
 }
+
+test "the computer doesn't pass up the last order for exactly twice as much" {
+  (seed, level, moves, turn, verdict) = each(
+    (
+      790,
+      Level.apprentice,
+      "2 3 11 23 49 38 44",
+      "15 and 3 into 18.",
+      "You win, by 154 coins to 136!",
+    ),
+    (
+      298,
+      Level.master,
+      "2 6 5 18 15 21 47 29 37",
+      "11 and 5 into 16.",
+      "The computer wins, by 126 coins to 113.",
+    ),
+  )
+  var duel = Duel.new(seed, level)
+  reply = duel.make_moves(moves)
+  expect reply.contains("\nThe computer folds {turn} Served!")
+  expect ending(reply)[0] == verdict
+}
