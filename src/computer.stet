@@ -45,13 +45,21 @@ pub fn Computer.new_hunch(edit self, view: ComputerView) -> Bundle? {
   order
 }
 
-// With the last order in reach, the computer doesn't pass up a win that it knows of.
-pub spec fn minds_the_last_order(view: ComputerView, size: Int) -> Bool {
+// The computer passes up the last order only if it doesn't know that serving it would win, and
+// expects `size` to pay over twice as much.
+pub spec fn minds_the_last_order(view: ComputerView, size: Bundle) -> Bool {
   every last: Bundle {
     if view.is_last_in_reach(last) and size != last {
       view.known_coins(:computer) + last <= view.known_coins(:you)
+        and expects_over(view, size, 2 * last)
     }
   }
+}
+
+// Its own order is sure to pay. One of yours counts by the chance that it's guessed right.
+pub spec fn expects_over(view: ComputerView, size: Bundle, coins: Int) -> Bool {
+  if size == view.own_order { return size > coins }
+  private_pay(size, view.own_order, guess_order(view)) > F64(coins)
 }
 
 fn choose_size(view: ComputerView, level: Level, edit rng: random.Rng) -> Bundle {

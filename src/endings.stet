@@ -30,6 +30,25 @@ pub fn the_computer_takes_a_known_win(
   )
 }
 
+// It makes something else only if it expects a private order to pay over twice as much.
+pub fn only_over_twice_tempts_the_computer(
+  edit duel: Duel,
+  line: [u8],
+  halfway: Game,
+  last: Bundle,
+) {
+  proved require not duel.has_quit, leads_to(duel, line, halfway)
+  proved require halfway.computer_view().is_last_in_reach(last)
+  claim duel.game.board.sizes.last() is some(size)
+    and duel.game.board.sizes == halfway.board.sizes + [size]
+    and (size == last or computer.expects_over(halfway.computer_view(), size, 2 * last))
+
+  reply = duel.answer(line)
+  proof if commands.parse(line) is some(:make(move)) {
+    the_reply_is_its_choice(old duel, move, halfway, duel, reply, last)
+  }
+}
+
 spec fn leads_to(duel: Duel, line: [u8], halfway: Game) -> Bool {
   commands.parse(line) is some(:make(move))
     and is_legal(move, duel.game)
