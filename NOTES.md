@@ -19,7 +19,7 @@ Should `try` say that a move would earn the computer's private order? The ticket
 13. The move that the look back offers is legal after `retry` of that round, and no legal move there is worth more.
 14. Coins that `try` promises are paid if I make that move next, and a result that it gives is the verdict that I then get.
 15. `try` costs no turn, and changes nothing in the game.
-16. With the last order in its reach, the computer never passes up a win that it knows of.
+16. With the last order in its reach, the computer never passes up a win that it knows of, nor that order for one that it expects to pay twice as much or less.
 
 ## Other rules
 - The title shows the game's number, so that you can play a deal again.
@@ -36,7 +36,7 @@ Should `try` say that a move would earn the computer's private order? The ticket
 - A hunch may name the computer's own order, since it uses only what you both know. The computer does rule that order out when it picks a move.
 - The computer doesn't say the same hunch twice in a row, and says none once you've filled your order.
 - With the last order in reach, the computer at any level serves it if that would leave it with more coins than you. A draw isn't enough. It goes by all of your coins, and all of its own but any that it got for your private order.
-- Where serving the last order wouldn't win, the computer still serves it, unless it expects a private order to pay over twice as much.
+- Where serving the last order wouldn't win, the computer still serves it, unless it expects a private order to pay over twice as much. If that's over by less than half a coin, as a guess at your order can be, the seed decides.
 - A sum needs its `+` or the word `fold`. Two numbers with only blank space between them aren't understood, with `try` or without.
 - Equal coins are a draw.
 - If a move would fill an order on the counter or your private order, `try` first prints a line with the coins, and the score just after that move, before the computer replies. It has no such line for the computer's private order, even if you saw that order before a take-back.

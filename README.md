@@ -78,6 +78,7 @@ These rules are proved of the game's state, and of the numbers behind each reply
 
 **The last order** (src/endings.stet)
 - At every level, if the computer can serve the last order and would then have more coins than you, it serves it and wins. Any coins that it got for your private order are left out of that count, since it isn't told of them.
+- With the last order in reach, it makes another size only if it expects that to pay over twice as much. If that's its own private order, the order is over twice the last one. What it expects of a guess at yours is only tested, and so is that it ever does pass up the last order.
 
 **The private orders** (src/secrets.stet)
 - Until you fill your order, the computer's moves, its hunches and all that it remembers are the same whatever that order is, even if the computer has made that number. The deal and the computer's random numbers do come from one seed, and the proof doesn't say that one couldn't be worked out from the other.
@@ -91,5 +92,5 @@ You can still find out the computer's order. Make a size to see whether it pays,
 - That a line is split into the right words, and read as the command and the numbers that you meant.
 - That the search's chain is a shortest one, and that `plan` and "Steps away" ask it for the right size and print its answer.
 - That a space or a tab at any place in a typed move leaves it the same move, or not understood. That's tried for every move with sizes up to 50.
-- How well the computer guesses, how else it plays the last order, and how strong each level is.
+- How well the computer guesses, and how strong each level is.
 - The options, the exit codes, and that a seed gives the same game again. One recorded game at each level checks that it's still the same after a change.

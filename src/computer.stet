@@ -93,7 +93,9 @@ fn choose_size(view: ComputerView, level: Level, edit rng: random.Rng) -> Bundle
     }
 
     invariant every option in options { position.in_reach.holds(option.0) }
-    invariant options.size > 0 or _rest == position.in_reach
+    invariant every option in options { minds_the_last_order(view, option.0) }
+    invariant options.size > 0
+      or if last_order is some(last) { _rest.holds(last) } else { _rest == position.in_reach }
     decreases _rest.word()
 
     public_worth = if is_careless {
@@ -102,12 +104,17 @@ fn choose_size(view: ComputerView, level: Level, edit rng: random.Rng) -> Bundle
       lead_after(position, size, counter, level.turns_ahead, -unbeatable, unbeatable)
     }
 
-    var worth = F64(public_worth) + private_pay(size, view.own_order, guesses)
+    pay = private_pay(size, view.own_order, guesses)
+    var worth = F64(public_worth) + pay
     if not is_last_call {
       worth += private_outlook(position.after(size), view.own_order, guesses)
     }
 
+    // Every size draws its number, even one that's then left out, or a seed's game would change.
     tie_breaker = rng.float() / 2.0
+
+    // Passing up the last order loses its coins and hands them to you, so it costs twice its size.
+    if last_order is some(last) and size != last and not pay > F64(2 * last) { continue }
     options.push((size, worth + tie_breaker))
   }
 

@@ -52,6 +52,14 @@ test "no level leaves you the last order for a private one that's only a little 
   expect choose_size(view, each(Level.all), edit rng) == 34
 }
 
+test "no level leaves you the last order for a guess that's worth just under twice as much" {
+  var rng = random.new(each(0..40))
+  deal = Deal { counter: [4, 13], yours: 49, computers: 45 }
+  view = game_after(deal, [2, 3, 5, 8, 7, 15, 13, 17, 24]).computer_view()
+  expect 7.8 < private_pay(39, view.own_order, guess_order(view)) < 8.0
+  expect choose_size(view, each(Level.all), edit rng) == 4
+}
+
 // The computer's final lead if it makes `size`, and you then serve the last order if it's left.
 fn final_lead(game: Game, size: Bundle, last_order: Bundle) -> F64 {
   var end = after(game, size)
@@ -86,6 +94,7 @@ test "with the last order in reach, it wins, or else ends the game best" (seed: 
     }
 
     lead = expected_lead(game, choice, last_order)
+    expect choice == last_order or lead > expected_lead(game, last_order, last_order)
     for size in moves { expect expected_lead(game, size, last_order) <= lead + 0.5 }
   }
 }
