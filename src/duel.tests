@@ -304,6 +304,7 @@ test "following the look back turns a lost game into a win, with a look back of 
     "You win, by 157 coins to 122!",
     "Rounds taken back: 6.",
     "Look at round 7: 11 was worth 7 more at the counter than 42.",
+    "But after 11, the computer could make private 35.",
   ]
   expect duel.answer("history").lines()[4..] == [
     "Round 5: you 7, computer 32",
@@ -582,4 +583,27 @@ test "the computer doesn't pass up the last order for exactly twice as much" {
   reply = duel.make_moves(moves)
   expect reply.contains("\nThe computer folds {turn} Served!")
   expect ending(reply)[0] == verdict
+}
+
+test "the look back warns you if its move would give your private order away" {
+  advice = [
+    "Look at round 7: 6 was worth 27 more at the counter than 9.",
+    "But after 6, the computer could make private 39.",
+  ]
+  var duel = Duel.new(300, :cook)
+  expect duel.make_moves("2 8 20 41 29 28 9 11").lines().last_items(2) == advice
+  _ = duel.answer("undo")
+  expect duel.answer("11").lines().last_items(2) == advice
+  _ = duel.answer("retry 7")
+  expect duel.answer("try 6").ends_with("private 39.")
+}
+
+test "it has no warning for a move that would close the shop" {
+  var duel = Duel.new(1440, :cook)
+
+  // 44 would bring your private 45 within reach, but nobody moves after it.
+  reply = duel.make_moves("2 3 7 18 50 28 41")
+  expect reply.ends_with("\nLook at round 7: 44 was worth 88 more at the counter than 41.")
+  _ = duel.answer("retry 7")
+  expect duel.answer("try 44").ends_with("\nAfter 44, the shop would close, and you would win.")
 }
