@@ -607,3 +607,25 @@ test "it has no warning for a move that would close the shop" {
   _ = duel.answer("retry 7")
   expect duel.answer("try 44").ends_with("\nAfter 44, the shop would close, and you would win.")
 }
+
+test "the look back warns just when try would, after retry" (seed: u32, level: Level) {
+  set_time_limit(120s)
+  var duel = Duel.new(seed, level), rng = random.new(seed), reply = ""
+  while not duel.game.is_over() {
+    move = rng.choice(legal_moves(duel.game.board)) else panic("there's always a move")
+    reply = duel.answer("{move}")
+  }
+
+  view = duel.game.your_view()
+  var warnings = List<Text>()
+  if slips.worst(view) is some(slip) {
+    _ = duel.answer("retry {slip.round}")
+    if duel.answer("try {slip.best}").contains("private") {
+      warnings.push("But after {slip.best}, the computer could make private {view.own_order}.")
+    }
+  }
+
+  lines = reply.lines().map(line => "{line}")
+  advice = lines.find_where(line => line.contains("at the counter")) else panic("there's no advice")
+  expect lines[advice + 1..] == warnings
+}

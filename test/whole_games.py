@@ -147,17 +147,21 @@ class Referee:
         if size not in (self.yours, self.computers):
             worths = self.worths()
             best = max(sorted(worths), key=worths.get)
-            self.slips.append((worths[best] - worths[size], len(self.history) + 1, best, size))
+            after = self.made | {best}
+            is_risky = self.yours in in_reach(after) and not after.issuperset(self.counter)
+            margin = worths[best] - worths[size]
+            self.slips.append((margin, len(self.history) + 1, best, size, is_risky))
 
     def look_back(self):
-        margin, number, best, size = max(self.slips, key=lambda slip: slip[0])
+        margin, number, best, size, is_risky = max(self.slips, key=lambda slip: slip[0])
         count = [f"Rounds taken back: {self.taken_back}."] if self.taken_back else []
         if margin == 0:
             seen["no slip"] += 1
             return count + ["You made no slip at the counter."]
-        seen["slip"] += 1
+        seen["risky advice" if is_risky else "slip"] += 1
         advice = f"{best} was worth {margin} more at the counter than {size}"
-        return count + [f"Look at round {number}: {advice}."]
+        warning = f"But after {best}, the computer could make private {self.yours}."
+        return count + [f"Look at round {number}: {advice}."] + ([warning] if is_risky else [])
 
     # Why you can't make `size`, or none if you can.
     def refusal(self, size):
@@ -353,7 +357,7 @@ for level in ["apprentice", "cook", "master"]:
             play(seed, level, Referee(counter, yours, computers), choose_best_move)
 
 rewards = {(kind, maker) for kind in ["public", "yours", "computer's"] for maker in [YOU, COMPUTER]}
-endings = {"unfilled", "win", "loss", "slip", "no slip"}
+endings = {"unfilled", "win", "loss", "slip", "no slip", "risky advice"}
 take_backs = {"undo", "retry", "reopening"}
 tries = {"public try", "private try", "secret try", "you would win", "you would lose"}
 assert seen.keys() == rewards | endings | take_backs | tries | {"hunch"}, seen
