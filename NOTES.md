@@ -20,6 +20,7 @@ Should `try` say that a move would earn the computer's private order? The ticket
 14. Coins that `try` promises are paid if I make that move next, and a result that it gives is the verdict that I then get.
 15. `try` costs no turn, and changes nothing in the game.
 16. With the last order in its reach, the computer never passes up a win that it knows of, nor that order for one that it expects to pay twice as much or less.
+17. The look back warns me exactly when `try` of its move, after `retry` of its round, would say that the computer could make my private order.
 
 ## Other rules
 - The title shows the game's number, so that you can play a deal again.
@@ -48,5 +49,6 @@ Should `try` say that a move would earn the computer's private order? The ticket
 - After each verdict comes the total of rounds taken back since the program started, if there were any, and then your worst slip among the rounds in the history.
 - A move's worth is the coins that it earns at the counter, less the rival's best reply. That is the greatest worth among the public orders then within reach, or 0 if none is worth more than 0. Private orders count for nothing.
 - A round's slip is the greatest worth among your legal moves, less the worth of the move that you made. A round in which your move made either private order is skipped. The look back names the largest slip above 0, the earliest if tied, and its best move, the smallest if tied.
+- If that move would leave the shop open, and your private order unmade and within reach, a second line says so, even if your own move did that too.
 - After the shop closes the program stays. Only `undo`, `retry N`, `history`, `help`, `?`, `quit` and `q` work, and every other line, even an empty one, gets `The shop is closed.` A take-back reopens the shop.
 - While the shop is open, an empty line shows the board. The end of the input quits, and the exit code is 0 whoever wins. It's 1 if the input can't be read, and 2 for a wrong option.

@@ -47,6 +47,11 @@ When the shop closes, the look back names the round in which you gave up the mos
     Look at round 5: 7 was worth 9 more at the counter than 21.
     Undo, retry N, history or quit?
 
+If its move would let the computer make your private order, it warns you. This is the end of game 300:
+
+    Look at round 7: 6 was worth 27 more at the counter than 9.
+    But after 6, the computer could make private 39.
+
 ## What's proved
 These rules are proved of the game's state, and of the numbers behind each reply. Putting those numbers into words is only tested, and so is most of how a typed line is read. The proofs also leave out src/main.stet, which reads the options and your lines, and does the printing.
 
@@ -67,14 +72,15 @@ These rules are proved of the game's state, and of the numbers behind each reply
 **What `try` promises** (src/forecasts.stet, src/promises.stet)
 - If you try a legal move and then make it, however you type each, you're paid exactly the coins that `try` worked out. The one exception is the computer's private order, which pays although `try` counts nothing for it. The score that `try` works out is the present one, with its coins added to yours.
 - `try` works out a result if your move would close the shop, and only then. Its score is then the final score. The result is a win if you have more coins, a draw if they're equal, and otherwise a loss.
-- Which orders `try` lists as within the computer's reach is only tested.
+- The orders that `try` finds within the computer's reach are exactly those, of the public ones and yours, that would be legal moves after yours. It finds none if the shop would close.
 
 **Looking back, and going back** (src/history.stet, src/take_backs.stet, src/slips.stet)
 - Each player's coins in the rounds behind `history` add up to that player's score.
 - A line that's read as a take-back of a round in the history puts the whole duel back as it was at the start of that round, with the shop open, down to the computer's hunch and random numbers. Only the count of rounds taken back differs, and it grows by just that many. A take-back of any other round changes nothing.
 - That count has no effect on the rest of the game, or on any reply but one that closes the shop.
 - The look back finds your largest slip, the earliest if tied. A slip is how much more at the counter the best move was worth than yours. It skips just the rounds where you made a private order, and finds no slip only if no other round has one.
-- The move that it offers is legal after `retry` of that round. No legal move is worth more at the counter, and it's the smallest if tied. It may not be the best move for winning, since its worth counts only the run of public orders that starts at once. It can even give away your private order.
+- The move that it offers is legal after `retry` of that round. No legal move is worth more at the counter, and it's the smallest if tied. It may not be the best move for winning, since its worth counts only the run of public orders that starts at once.
+- The look back finds that its move needs a warning just when `try` of that move, after `retry`, would find your private order within the computer's reach.
 
 **The last order** (src/endings.stet)
 - At every level, if the computer can serve the last order and would then have more coins than you, it serves it and wins. Any coins that it got for your private order are left out of that count, since it isn't told of them.

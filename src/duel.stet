@@ -91,6 +91,20 @@ pub proof fn the_look_back_offers_a_best_move(closed: Duel, slip: Slip, retried:
   }
 }
 
+// The look back warns you just when `try` of its move, after `retry`, would list your private
+// order.
+pub proof fn the_look_back_warns_as_try_would(closed: Duel, slip: Slip, retried: Duel) {
+  require slips.worst(closed.game.your_view()) == slip
+  require has_taken_back(closed, :round(slip.round), retried)
+
+  spec view = retried.game.your_view()
+  claim screen.needs_warning(closed.game.your_view(), slip)
+    == (forecasts.of(view, slip.best).verdict is none
+      and forecasts.exposed_orders(view, view.board.sizes, slip.best).has(view.own_order))
+
+  prove view.board.sizes == closed.game.board.sizes[..2 * slip.round - 1]
+}
+
 spec fn size_of(move: Move) -> Int {
   match move {
     :sum_of(recipe) => recipe.first + recipe.second

@@ -19,6 +19,20 @@ pub fn of(view: YourView, size: Bundle) -> Forecast {
   Forecast { coins, your_coins, computers_coins, verdict }
 }
 
+// The orders that you know of, and that the computer could make if you added `size` to `made`.
+pub fn exposed_orders(view: YourView, made: [Bundle], size: Bundle) -> List<Bundle> {
+  claim every order: Bundle {
+    result.has(order)
+      == ((view.counter.has(order) or order == view.own_order)
+        and Position.of(made).after(size).in_reach.holds(order)
+        and any waiting in view.counter { waiting != size and not made.has(waiting) })
+  }
+
+  next = Position.of(made).after(size)
+  if next.is_closed(Sizes.of(view.counter)) { return [] }
+  (view.counter + [view.own_order]).filter(order => next.in_reach.includes(order))
+}
+
 // Whether the forecast for `size` was right, given the game before that round and after it.
 pub spec fn has_come_true(before: Game, size: Bundle, after: Game) -> Bool {
   forecast = of(before.your_view(), size)

@@ -6,7 +6,7 @@ import ./chains { Position, Sizes }
 import ./forecasts
 import ./game { Player, Verdict, YourView, verdict_for }
 import ./history { Turn }
-import ./slips
+import ./slips { Slip }
 
 pub const help = """
   You and the computer take turns to add a bundle of noodles to a shared board.
@@ -149,8 +149,7 @@ table prospect(verdict: Verdict) -> Str {
 
 // Says which of the orders that you know about the computer could make after you make `size`.
 fn threats(view: YourView, size: Bundle) -> Text {
-  next = Position.of(view.board.sizes).after(size)
-  exposed = (view.counter + [view.own_order]).filter(order => next.in_reach.includes(order))
+  exposed = forecasts.exposed_orders(view, view.board.sizes, size)
   if exposed.is_empty() {
     return "After {size}, no order that you know of is within reach."
   }
@@ -220,6 +219,17 @@ fn closing(view: YourView) -> Text {
 
 fn look_back(view: YourView) -> Text {
   slip = slips.worst(view) else return "You made no slip at the counter."
-  "Look at round {slip.round}: {slip.best} was worth {slip.margin} more at the counter"
+  advice = "Look at round {slip.round}: {slip.best} was worth {slip.margin} more at the counter"
     + " than {slip.made}."
+  if not needs_warning(view, slip) { return advice }
+
+  "{advice}\nBut after {slip.best}, the computer could make {label(view, view.own_order)}."
+}
+
+// Whether the look back's move, made in its round, would let the computer make your private order.
+pub fn needs_warning(view: YourView, slip: Slip) -> Bool {
+  proved require 1 <= slip.round <= view.board.sizes.size / 2
+
+  made = view.board.sizes[..2 * slip.round - 1]
+  forecasts.exposed_orders(view, made, slip.best).has(view.own_order)
 }
