@@ -629,3 +629,20 @@ test "the look back warns just when try would, after retry" (seed: u32, level: L
   advice = lines.find_where(line => line.contains("at the counter")) else panic("there's no advice")
   expect lines[advice + 1..] == warnings
 }
+
+test "plan refuses a size that can't exist, in the words that try uses" {
+  expect_replies(1, :cook, [
+    ("plan 51", "51 is too thick to lift. The largest bundle is 50."),
+    ("try 51", "51 is too thick to lift. The largest bundle is 50."),
+    ("plan 0", "No two sizes on the board add up to 0."),
+    ("try 0", "No two sizes on the board add up to 0."),
+    ("plan -3", "No two sizes on the board add up to -3."),
+    ("plan 1000", "1000 is too thick to lift. The largest bundle is 50."),
+    ("plan 50", "50 takes 7 steps: 2, 3, 5, 10, 15, 25, 50."),
+    ("plan 1", "1 has been made already."),
+    ("plan 99999999999999999999", screen.not_understood),
+    ("try 99999999999999999999", screen.not_understood),
+    ("plan five", screen.not_understood),
+    ("history", "No rounds yet."),
+  ])
+}
