@@ -646,3 +646,19 @@ test "plan refuses a size that can't exist, in the words that try uses" {
     ("history", "No rounds yet."),
   ])
 }
+
+test "plan answers any number that isn't a size as try does" (seed: u32, drawn: Int) {
+  var duel = Duel.new(seed, :apprentice)
+  while not duel.game.is_over() {
+    for number in [drawn, -1, 0, largest + 1, Int.min_value(), Int.max_value()] {
+      if 1 <= number <= largest { continue }
+
+      // Twenty more digits are too many for an Int.
+      for word in ["{number}", "{number}{"9".repeat(20)}"] {
+        expect duel.answer("plan {word}") == duel.answer("try {word}")
+      }
+    }
+
+    _ = duel.answer("{legal_moves(duel.game.board).last() else panic("there's always a move")}")
+  }
+}
