@@ -33,6 +33,7 @@ Should `try` say that a move would earn the computer's private order? The ticket
 - A private order pays like any other, and one that's unfilled when the shop closes pays nothing.
 - You're told at once if you make the computer's private order.
 - If the computer makes your private order, it gets the coins and you're told. The computer isn't, and it goes on guessing.
+- For a whole number outside 1 to 50, `plan` gives the reply that `try` does. Neither understands a number that doesn't fit in 64 bits.
 - A plan, and the count of steps away, never goes through the last public order, since that would close the shop.
 - A hunch may name the computer's own order, since it uses only what you both know. The computer does rule that order out when it picks a move.
 - The computer doesn't say the same hunch twice in a row, and says none once you've filled your order.

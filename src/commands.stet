@@ -1,5 +1,5 @@
 // Reads what the player types.
-import ./board { Bundle, Recipe }
+import ./board { Recipe }
 
 // A move names either the two sizes to add, or just their sum.
 pub type Move = sum_of(Recipe) | size(Int)
@@ -10,14 +10,14 @@ pub type Rewind = last_round | round(Int) | huge_round(Text)
 pub type Command =
   | make(Move)
   | preview(Move)
-  | plan(Bundle?)
+  | plan(Int?)
   | show_board
   | history
   | take_back(Rewind)
   | help
   | quit
 
-// Returns none for a line that isn't a command. Whether a move is legal is left to the game.
+// Returns none for a line that isn't a command. Whether a number is allowed is left to the game.
 pub fn parse(line: [u8]) -> Command? {
   text = (try line.utf8()).lower_ascii().replace("+", " + ")
   parse_words(text.words().list())
@@ -39,7 +39,7 @@ fn parse_words(words: [Str]) -> Command? {
     ["help"] | ["?"] => :help
     ["quit"] | ["q"] => :quit
     ["plan"] => :plan(none)
-    ["plan", size] => :plan(try Bundle.of(try size.to_int()))
+    ["plan", size] => :plan(try size.to_int())
     ["try", ..] => :preview(try parse_move(words[1..]))
     else => :make(try parse_move(words))
   }

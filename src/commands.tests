@@ -10,6 +10,7 @@ test "the other commands" {
   expect parse("try 4+2") == :preview(:sum_of(Recipe { first: 4, second: 2 }))
   expect parse("plan") == :plan(none)
   expect parse("plan 23") == :plan(23)
+  expect parse("plan 0") == :plan(0) and parse("plan 51") == :plan(51)
   expect parse("history") == :history
   expect parse(each("help", "?")) == :help
   expect parse(each("quit", "Q")) == :quit
@@ -27,7 +28,7 @@ test "a take-back names the last round, or any whole number" {
 test "anything else isn't a command" {
   expect parse(each("4+", "+4", "1+2+3", "fold 4", "pull", "2.5", "six", "9999999999999999999"))
     is none
-  expect parse(each("try", "try quit", "plan 0", "plan 51")) is none
+  expect parse(each("try", "try quit", "plan five", "plan 2 3")) is none
   expect parse([0xff, '1']) is none
 }
 

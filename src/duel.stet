@@ -187,7 +187,7 @@ pub fn Duel.answer(edit self, line: [u8]) -> Text {
   match command {
     :make(move) => @play_round(move) catch reason { screen.refusal(reason) }
     :preview(move) => @preview(move) catch reason { screen.refusal(reason) }
-    :plan(target) => screen.plan(@game.your_view(), target)
+    :plan(target) => @plan(target) catch reason { screen.refusal(reason) }
     :show_board => @status()
     :history => screen.rounds_so_far(@game.your_view())
     :take_back(rewind) => @take_back(rewind)
@@ -205,6 +205,11 @@ fn Duel.preview(self, move: Move) -> Text {
   var board = copy @game.board
   size = board.make(recipe_of(move, board))
   screen.preview(@game.your_view(), size)
+}
+
+fn Duel.plan(self, target: Int?) -> Text {
+  size = if target is some(number) { bundle_of(number) } else { none }
+  screen.plan(@game.your_view(), size)
 }
 
 // Takes your turn and then the computer's, or fails with a Refusal.
@@ -255,10 +260,15 @@ fn recipe_of(move: Move, board: Board) -> Recipe {
   match move {
     :sum_of(recipe) => recipe
     :size(number) => {
-      if number > largest { fail Refusal.too_large(number) }
-      if board.has(number) { fail Refusal.already_made(number) }
-      size = Bundle.of(number) else fail Refusal.out_of_reach(number)
-      board.recipe_for(size) else fail Refusal.out_of_reach(number)
+      size = bundle_of(number)
+      if board.has(size) { fail Refusal.already_made(size) }
+      board.recipe_for(size) else fail Refusal.out_of_reach(size)
     }
   }
+}
+
+// Fails with a Refusal for a number that no bundle can have.
+fn bundle_of(number: Int) -> Bundle {
+  if number > largest { fail Refusal.too_large(number) }
+  Bundle.of(number) else fail Refusal.out_of_reach(number)
 }

@@ -280,6 +280,8 @@ def dawdle(game, referee, rng):
     expect_lines(ask(game, f"try {size}"), referee.refusal(size) or referee.preview(size))
     if referee.refusal(size):
         expect_lines(ask(game, str(size)), referee.refusal(size))
+    if not 1 <= size <= 50:
+        expect_lines(ask(game, f"plan {size}"), referee.refusal(size))
     if size not in referee.made:
         expect_lines(ask(game, f"fold 1 {size}"), [f"{size} isn't on the board."])
     elif referee.refusal(2 * size):
@@ -289,7 +291,7 @@ def dawdle(game, referee, rng):
         reply = ask(game, line)
         expect_lines(reply, referee.plan(goal, reply))
 
-    typo = rng.choice(["1+", "1+1+1", "pull", "try", "plan 51", "noodle 2", "retry", "undo 2"])
+    typo = rng.choice(["1+", "1+1+1", "pull", "try", "plan five", "noodle 2", "retry", "undo 2"])
     expect_lines(ask(game, typo), [NOT_UNDERSTOOD])
     expect_lines(ask(game, rng.choice(["", "board"])), referee.status())
     expect_lines(ask(game, "history"), referee.history or ["No rounds yet."])
@@ -372,6 +374,11 @@ lines = f"retry {digits}\n" + "2\n3\n5\n14\n21\n39\n24\n15\n35\n" + "34\nundo\n"
 long = subprocess.run([PROGRAM, "--seed", "19"], input=lines, capture_output=True, text=True)
 assert long.returncode == 0 and f"\nYou haven't played round {digits}.\n" in long.stdout
 assert "\nRounds taken back: 10000.\n" in long.stdout
+
+# A number that's too long to read gets the same reply from `plan` as from `try`.
+lines = f"plan {digits}\ntry {digits}\nplan -{digits}\ntry -{digits}\n"
+planned = subprocess.run([PROGRAM], input=lines, capture_output=True, text=True)
+assert planned.returncode == 0 and planned.stdout.count(f"\n{NOT_UNDERSTOOD}\n") == 4
 
 # However long or often you try the last order, the promise is the same, and it's kept.
 lines = "2\n3\n5\n10\n20\n26\n38\n45\n35\n" + f"try{' ' * 5_000_000}15\n" + "try 15\n" * 10_000
