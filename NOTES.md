@@ -1,8 +1,5 @@
 # Notes
 
-## Open question
-Should `try` say that a move would earn the computer's private order? The ticket for `try` asks for a line whenever a move would earn coins, and that move does. But then trying each size in reach would find the order for free, which breaks rule 5, and the ticket doesn't name that rule. So rule 5 stands: that one move gets only the usual reply, and still pays if you make it.
-
 ## Rules that must always hold
 1. Every new size is the sum of two sizes already on the board.
 2. No size is made twice, unless it was taken back in between.
