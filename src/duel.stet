@@ -101,8 +101,6 @@ pub proof fn the_look_back_warns_as_try_would(closed: Duel, slip: Slip, retried:
   claim screen.needs_warning(closed.game.your_view(), slip)
     == (forecasts.of(view, slip.best).verdict is none
       and forecasts.exposed_orders(view, view.board.sizes, slip.best).has(view.own_order))
-
-  prove view.board.sizes == closed.game.board.sizes[..2 * slip.round - 1]
 }
 
 spec fn size_of(move: Move) -> Int {
