@@ -94,6 +94,8 @@ You can still find out the computer's order. Make a size to see whether it pays,
 
 ## What's only tested
 - That what's printed is right, including who won. A script referees 135 whole games through the built program. It's given the orders beforehand, and checks every turn, reward, board, distance, running score, prompt, verdict and look back, and the replies to typos, refused moves, `try`, `plan`, `history`, take-backs and lines typed after the shop closes.
+- That `try` asks its proved search about the present board, and that the look back prints its warning just when one is needed.
+- That `plan` answers a number outside 1 to 50 as `try` does.
 - That a closing after a take-back differs only in the line that counts the rounds.
 - That a line is split into the right words, and read as the command and the numbers that you meant.
 - That the search's chain is a shortest one, and that `plan` and "Steps away" ask it for the right size and print its answer.
