@@ -1,4 +1,4 @@
-import ./helpers { chain_to, game_after, legal_moves }
+import ./helpers { chain_to, game_after, legal_moves, random_move }
 
 fn duel_with(deal: Deal, level: Level) -> Duel {
   Duel { game: Game.new(deal), computer: Computer.new(level, random.new(1)) }
@@ -9,6 +9,27 @@ fn duel_after(deal: Deal, sizes: [Bundle]) -> Duel {
   game = game_after(deal, sizes)
   computer = Computer.new(:cook, random.new(1))
   Duel { game, computer, past_computers: List.filled(game.rounds_played(), computer) }
+}
+
+// Makes each of these moves, and returns the last reply.
+fn make_moves(edit duel: Duel, moves: Str) -> Text {
+  var reply = ""
+  for move in moves.words() { reply = duel.answer(move) }
+  reply
+}
+
+// Types each line in turn, and checks its reply as far as the board that follows a move.
+fn expect_replies(edit duel: Duel, exchanges: [(Str, Str)]) {
+  for (line, reply) in exchanges { expect duel.answer(line).cut_text("\n\n").0 == reply }
+}
+
+// The lines from the verdict on.
+fn ending(reply: Str) -> List<Text> {
+  verdicts = ["You win, ", "The computer wins, ", "It's a draw, "]
+  lines = reply.lines().map(line => "{line}")
+  at = lines.find_where(line => verdicts.any(verdict => line.starts_with(verdict)))
+    else panic("there's no verdict")
+  copy lines[at..]
 }
 
 test "a line that isn't a legal move costs no turn" {
@@ -25,18 +46,9 @@ test "a line that isn't a legal move costs no turn" {
   expect duel.game.board.sizes == [1]
 }
 
-// Types each line in turn, and checks its reply as far as the board that follows a move.
-fn Duel.expect_replies(edit self, exchanges: [(Str, Str)]) {
-  for (line, reply) in exchanges { expect @answer(line).cut_text("\n\n").0 == reply }
-}
-
-fn expect_replies(seed: Int, level: Level, exchanges: [(Str, Str)]) {
-  var duel = Duel.new(seed, level)
-  duel.expect_replies(exchanges)
-}
-
 test "a stray space in a size costs no turn" {
-  expect_replies(7, :cook, [
+  var duel = Duel.new(7, :cook)
+  expect_replies(edit duel, [
     ("2", "You pull 1 into 2.\nThe computer folds 2 and 1 into 3."),
     ("5", "You fold 3 and 2 into 5.\nThe computer folds 5 and 3 into 8."),
     ("1 3", screen.not_understood),
@@ -52,7 +64,8 @@ test "a stray space in a size costs no turn" {
 }
 
 test "a sum needs its + or the word fold, with try or without" {
-  expect_replies(7, :cook, [
+  var duel = Duel.new(7, :cook)
+  expect_replies(edit duel, [
     ("2", "You pull 1 into 2.\nThe computer folds 2 and 1 into 3."),
     ("5", "You fold 3 and 2 into 5.\nThe computer folds 5 and 3 into 8."),
     ("try 1 3", screen.not_understood),
@@ -60,7 +73,9 @@ test "a sum needs its + or the word fold, with try or without" {
     ("try fold 1 3", "After 4, no order that you know of is within reach."),
     ("fold 1 3", "You fold 1 and 3 into 4.\nThe computer folds 8 and 3 into 11."),
   ])
-  expect_replies(12, :master, [
+
+  duel = Duel.new(12, :master)
+  expect_replies(edit duel, [
     ("1 1", screen.not_understood),
     (" 1\t1 ", screen.not_understood),
     ("1 + 1", "You pull 1 into 2.\nThe computer folds 2 and 1 into 3."),
@@ -68,7 +83,8 @@ test "a sum needs its + or the word fold, with try or without" {
 }
 
 test "two bare numbers aren't understood, even if their sum would be refused" {
-  expect_replies(3, :apprentice, [
+  var duel = Duel.new(3, :apprentice)
+  expect_replies(edit duel, [
     ("4 9", screen.not_understood),
     ("4+9", "4 isn't on the board."),
     ("pull 1", "You pull 1 into 2.\nThe computer pulls 2 into 4."),
@@ -79,7 +95,7 @@ test "two bare numbers aren't understood, even if their sum would be refused" {
 
 test "a stray space changes nothing at the last order" {
   var duel = Duel.new(300412, :cook)
-  for line in ["2", "8", "16", "48", "9", "29"] { _ = duel.answer(line) }
+  _ = make_moves(edit duel, "2 8 16 48 9 29")
   expect duel.answer("plan 23") == "23 takes 2 steps: 14, 23."
   expect duel.answer("plan 2 3") == screen.not_understood
   expect duel.answer("1 3") == screen.not_understood
@@ -126,7 +142,7 @@ test "trying the last order says that the shop would close" {
 
 test "try foretells a loss" {
   var duel = Duel.new(19, :cook)
-  _ = duel.make_moves("2 3 5 14 21 39 24 15")
+  _ = make_moves(edit duel, "2 3 5 14 21 39 24 15")
   expect duel.answer("try 35").lines() == [
     "35 would earn you 35 coins: you 109, computer 125.",
     "After 35, the computer could make 34 or 49.",
@@ -140,41 +156,41 @@ test "try foretells a loss" {
     "34 would earn you 34 coins: you 143, computer 174.",
     "After 34, the shop would close, and you would lose.",
   ]
-  expect duel.answer("34").contains("\nThe computer wins, by 174 coins to 143.\n")
+  expect ending(duel.answer("34"))[0] == "The computer wins, by 174 coins to 143."
   expect duel.answer("try 7") == "The shop is closed."
 }
 
 test "try foretells a win" {
   var duel = Duel.new(37, :apprentice)
-  _ = duel.make_moves("2 6 7")
+  _ = make_moves(edit duel, "2 6 7")
   expect duel.answer("try pull 12").lines() == [
     "24 would earn you 24 coins: you 24, computer 0.",
     "After 24, the computer could make 11 or 18 or 30.",
   ]
-  _ = duel.make_moves("24 37 46 35 25")
+  _ = make_moves(edit duel, "24 37 46 35 25")
   expect duel.answer("try 45").lines() == [
     "45 would earn you 45 coins: you 187, computer 141.",
     "After 45, the shop would close, and you would win.",
   ]
   expect duel.answer("try 5") == "After 5, the computer could make 45."
-  expect duel.answer("45").contains("\nYou win, by 187 coins to 141!\n")
+  expect ending(duel.answer("45"))[0] == "You win, by 187 coins to 141!"
 }
 
 test "try foretells a draw, where the last order makes up the difference" {
   var duel = Duel.new(16, :cook)
-  _ = duel.make_moves("2 3 5 10 20 26 38 45 35")
+  _ = make_moves(edit duel, "2 3 5 10 20 26 38 45 35")
   expect duel.answer("try 15").lines() == [
     "15 would earn you 15 coins: you 159, computer 159.",
     "After 15, the shop would close, and it would be a draw.",
   ]
-  expect duel.answer("15").contains("\nIt's a draw, at 159 coins each.\n")
+  expect ending(duel.answer("15"))[0] == "It's a draw, at 159 coins each."
 }
 
 test "try says what a move would earn, however it's typed" {
   var duel = Duel.new(19, :cook)
-  _ = duel.make_moves("2 3 5")
+  _ = make_moves(edit duel, "2 3 5")
   earning = "14 would earn you 14 coins: you 14, computer 0.\nAfter 14, the computer could make 18."
-  duel.expect_replies([
+  expect_replies(edit duel, [
     ("try 14", earning),
     ("try 8+6", earning),
     ("try 7", "After 7, the computer could make 14."),
@@ -188,7 +204,7 @@ test "try says what a move would earn, however it's typed" {
 
 test "try counts your private order, and goes by the score after a take-back" {
   var duel = Duel.new(12, :master)
-  _ = duel.make_moves("2 5 9 14 10 32")
+  _ = make_moves(edit duel, "2 5 9 14 10 32")
   expect duel.answer("try 45").lines() == [
     "45 would earn you 45 coins: you 77, computer 76.",
     "After 45, the computer could make 25 or 30 or 37 or 50.",
@@ -207,7 +223,7 @@ test "try counts your private order, and goes by the score after a take-back" {
 
 test "try promises nothing for the computer's order, though it pays, even after a take-back" {
   var duel = Duel.new(11, :cook)
-  _ = duel.make_moves("2 5 12")
+  _ = make_moves(edit duel, "2 5 12")
   reply = duel.answer("try 44")
   expect reply.starts_with("After 44, ") and reply.lines().size == 1
   expect duel.answer("44").contains("That's the computer's private order! 44 coins to you.")
@@ -229,26 +245,12 @@ test "the computer doesn't move after you close the shop" {
   expect duel.game.is_over() and duel.game.board.sizes == [1, 2, 3, 4, 8, 12]
 }
 
-// Makes each of these moves, and returns the last reply.
-fn Duel.make_moves(edit self, moves: Str) -> Text {
-  var reply = ""
-  for move in moves.words() { reply = @answer(move) }
-  reply
-}
-
-// The lines from the verdict on.
-fn ending(reply: Str) -> List<Text> {
-  lines = reply.lines().map(line => "{line}")
-  verdict = lines.find_where(line => line.contains(", by ")) else panic("there's no verdict")
-  copy lines[verdict..]
-}
-
 test "undo takes back a round, and the same move then gets the same reply, hunch and all" {
   var duel = Duel.new(7, :cook)
   expect duel.answer("history") == "No rounds yet."
   expect duel.answer("undo") == "There's nothing to take back."
   expect duel.answer("retry 1") == "You haven't played round 1."
-  _ = duel.make_moves("2 5")
+  _ = make_moves(edit duel, "2 5")
   board = duel.answer("board")
   reply = duel.answer("13")
   expect reply.contains("Building toward 39")
@@ -267,8 +269,8 @@ test "undo takes back a round, and the same move then gets the same reply, hunch
 
 test "retry goes back to a round in the history, and to no other" {
   var duel = Duel.new(7, :cook)
-  _ = duel.make_moves("2 5 13")
-  duel.expect_replies([
+  _ = make_moves(edit duel, "2 5 13")
+  expect_replies(edit duel, [
     ("retry 0", "You haven't played round 0."),
     ("retry 4", "You haven't played round 4."),
     ("retry", screen.not_understood),
@@ -286,7 +288,7 @@ test "retry goes back to a round in the history, and to no other" {
 
 test "following the look back turns a lost game into a win, with a look back of its own" {
   var duel = Duel.new(19, :cook)
-  expect ending(duel.make_moves("2 3 5 14 21 39 24 15 35 34")) == [
+  expect ending(make_moves(edit duel, "2 3 5 14 21 39 24 15 35 34")) == [
     "The computer wins, by 174 coins to 143.",
     "Look at round 5: 7 was worth 9 more at the counter than 21.",
   ]
@@ -300,7 +302,7 @@ test "following the look back turns a lost game into a win, with a look back of 
   ]
 
   expect duel.answer("retry 5").ends_with("you 14, computer 18")
-  expect ending(duel.make_moves("7 39 42 35 27")) == [
+  expect ending(make_moves(edit duel, "7 39 42 35 27")) == [
     "You win, by 157 coins to 122!",
     "Rounds taken back: 6.",
     "Look at round 7: 11 was worth 7 more at the counter than 42.",
@@ -318,27 +320,30 @@ test "following the look back turns a lost game into a win, with a look back of 
 test "a game with no slip closes twice" {
   (verdict, praise) = ("You win, by 187 coins to 141!", "You made no slip at the counter.")
   var duel = Duel.new(37, :apprentice)
-  expect ending(duel.make_moves("2 6 7 24 37 46 35 25 45")) == [verdict, praise]
+  expect ending(make_moves(edit duel, "2 6 7 24 37 46 35 25 45")) == [verdict, praise]
   for line in ["3", "try 3", "plan", "board", "", "retry"] {
     expect duel.answer(line) == "The shop is closed."
   }
 
-  duel.expect_replies([("retry 10", "You haven't played round 10."), ("undo", "Back to round 9.")])
+  expect_replies(edit duel, [
+    ("retry 10", "You haven't played round 10."),
+    ("undo", "Back to round 9."),
+  ])
   expect ending(duel.answer("45")) == [verdict, "Rounds taken back: 1.", praise]
 }
 
 test "the computer forgets that you filled your order" {
   var duel = Duel.new(12, :master)
-  reply = duel.make_moves("2 5 9 14 10 32 45")
+  reply = make_moves(edit duel, "2 5 9 14 10 32 45")
   expect duel.answer("history").ends_with("\nRound 7: you 45 (+45), computer 50 (+50)")
-  duel.expect_replies([
+  expect_replies(edit duel, [
     ("undo", "Back to round 7."),
     ("plan", "45 takes 1 step: 45."),
     ("undo", "Back to round 6."),
   ])
   expect duel.game.computer_view().your_filled_order is none
-  expect duel.make_moves("32 45") == reply
-  expect ending(duel.make_moves("37 30")) == [
+  expect make_moves(edit duel, "32 45") == reply
+  expect ending(make_moves(edit duel, "37 30")) == [
     "The computer wins, by 192 coins to 144.",
     "Rounds taken back: 2.",
     "Look at round 5: 23 was worth 16 more at the counter than 10.",
@@ -347,7 +352,7 @@ test "the computer forgets that you filled your order" {
 
 test "the computer's order waits again, if you take back making it" {
   var duel = Duel.new(11, :cook)
-  _ = duel.make_moves("2 5 12 44")
+  _ = make_moves(edit duel, "2 5 12 44")
   expect duel.answer("history").ends_with("\nRound 4: you 44 (+44), computer 46")
   expect duel.answer("undo").ends_with("you 12, computer 22")
   expect duel.answer("history").ends_with("\nRound 3: you 12 (+12), computer 22 (+22)")
@@ -361,7 +366,7 @@ test "the computer's order waits again, if you take back making it" {
 
 test "your order waits again, if you take back the round in which the computer made it" {
   var duel = Duel.new(36, :master)
-  reply = duel.make_moves("2 6 14 38 32 24")
+  reply = make_moves(edit duel, "2 6 14 38 32 24")
   expect duel.answer("history").ends_with("\nRound 6: you 24, computer 36 (+36)")
   expect duel.answer("retry 6").ends_with("you 84, computer 90")
   expect duel.answer("plan") == "36 takes 2 steps: 4, 36."
@@ -387,10 +392,11 @@ test "after the shop closes, only a take-back, history, help and quit work" {
 
 test "each closing gives the total of rounds taken back since the start" {
   var duel = Duel.new(12, :master)
-  for line in ["undo", "2", "5", "retry 3", "retry 1", "2", "5", "10", "30", "32", "25"] {
-    _ = duel.answer(line)
-  }
-
+  _ = duel.answer("undo")
+  _ = make_moves(edit duel, "2 5")
+  _ = duel.answer("retry 3")
+  _ = duel.answer("retry 1")
+  _ = make_moves(edit duel, "2 5 10 30 32 25")
   expect duel.answer("12").contains(".\nRounds taken back: 2.\nLook at round")
   _ = duel.answer("undo")
   expect duel.answer("12").contains(".\nRounds taken back: 3.\nLook at round")
@@ -427,7 +433,7 @@ test "after a take-back, it's as if those rounds had never been played" (seed: u
       taken_back += kept[round - 1..].size
       kept.truncate(round - 1)
       fresh = Duel.new(seed, level)
-      for move in kept { _ = fresh.answer("{move}") }
+      _ = make_moves(edit fresh, kept.map(move => "{move}").join(" "))
       expect reply == "Back to round {round}.\n\n{fresh.answer("board")}"
     }
 
@@ -527,14 +533,14 @@ test "the same seed, level and moves give the same game as they always have" {
     (12, Level.master, "2 3 5 4 10 20 30 50 32 37 25 45 12 44"),
   )
   var duel = Duel.new(seed, level)
-  for turns in sizes.words().list().chunks(2) { _ = duel.answer(turns[0]) }
+  _ = make_moves(edit duel, sizes.words().list().chunks(2).map(turns => turns[0]).join(" "))
   expect duel.game.board.sizes[1..].map(size => "{size}").join(" ") == sizes
   expect duel.game.is_over()
 }
 
 test "the computer serves the last order when that wins" {
   var duel = Duel.new(2175, :master)
-  expect duel.make_moves("2 5 6 16 30 43 33").lines()[1..] == [
+  expect make_moves(edit duel, "2 5 6 16 30 43 33").lines()[1..] == [
     "The computer folds 9 and 6 into 15. Served! 15 coins to the computer.",
     "",
     "The last order is served, and the shop closes.",
@@ -548,7 +554,7 @@ test "a draw isn't enough to make it serve the last order" {
   var duel = Duel.new(1635, :cook)
 
   // Serving 21 would make it 122 each.
-  reply = duel.make_moves("2 5 11 13 28 45 36")
+  reply = make_moves(edit duel, "2 5 11 13 28 45 36")
   expect reply.lines()[1] == "The computer folds 36 and 7 into 43."
   expect ending(duel.answer("21"))[0] == "The computer wins, by 144 coins to 143."
 }
@@ -557,7 +563,7 @@ test "it doesn't count the coins that it got for your order toward a win" {
   var duel = Duel.new(983, :cook)
 
   // Serving 18 would win by 137 to 133, but 31 of those coins were for your order.
-  reply = duel.make_moves("2 6 7 28 3 36 47 22")
+  reply = make_moves(edit duel, "2 6 7 28 3 36 47 22")
   expect reply.lines()[1] == "The computer folds 28 and 15 into 43."
   expect ending(duel.answer("18"))[0] == "The computer wins, by 162 coins to 151."
 }
@@ -580,7 +586,7 @@ test "the computer doesn't pass up the last order for exactly twice as much" {
     ),
   )
   var duel = Duel.new(seed, level)
-  reply = duel.make_moves(moves)
+  reply = make_moves(edit duel, moves)
   expect reply.contains("\nThe computer folds {turn} Served!")
   expect ending(reply)[0] == verdict
 }
@@ -591,7 +597,7 @@ test "the look back warns you if its move would give your private order away" {
     "But after 6, the computer could make private 39.",
   ]
   var duel = Duel.new(300, :cook)
-  expect duel.make_moves("2 8 20 41 29 28 9 11").lines().last_items(2) == advice
+  expect make_moves(edit duel, "2 8 20 41 29 28 9 11").lines().last_items(2) == advice
   _ = duel.answer("undo")
   expect duel.answer("11").lines().last_items(2) == advice
   _ = duel.answer("retry 7")
@@ -602,7 +608,7 @@ test "it has no warning for a move that would close the shop" {
   var duel = Duel.new(1440, :cook)
 
   // 44 would bring your private 45 within reach, but nobody moves after it.
-  reply = duel.make_moves("2 3 7 18 50 28 41")
+  reply = make_moves(edit duel, "2 3 7 18 50 28 41")
   expect reply.ends_with("\nLook at round 7: 44 was worth 88 more at the counter than 41.")
   _ = duel.answer("retry 7")
   expect duel.answer("try 44").ends_with("\nAfter 44, the shop would close, and you would win.")
@@ -612,8 +618,7 @@ test "the look back warns just when try would, after retry" (seed: u32, level: L
   set_time_limit(120s)
   var duel = Duel.new(seed, level), rng = random.new(seed), reply = ""
   while not duel.game.is_over() {
-    move = rng.choice(legal_moves(duel.game.board)) else panic("there's always a move")
-    reply = duel.answer("{move}")
+    reply = duel.answer("{random_move(duel.game.board, edit rng)}")
   }
 
   view = duel.game.your_view()
@@ -631,7 +636,8 @@ test "the look back warns just when try would, after retry" (seed: u32, level: L
 }
 
 test "plan refuses a size that can't exist, in the words that try uses" {
-  expect_replies(1, :cook, [
+  var duel = Duel.new(1, :cook)
+  expect_replies(edit duel, [
     ("plan 51", "51 is too thick to lift. The largest bundle is 50."),
     ("try 51", "51 is too thick to lift. The largest bundle is 50."),
     ("plan 0", "No two sizes on the board add up to 0."),

@@ -58,7 +58,7 @@ pub fn short_game(seed: Int) -> List<Game> {
   var game = Game.new(Deal { ..dealt, counter }), positions = List<Game>()
   while not game.is_over() {
     positions.push(game)
-    make(edit game, rng.choice(legal_moves(game.board)) else panic("there's always a move"))
+    make(edit game, random_move(game.board, edit rng))
   }
 
   positions
@@ -76,4 +76,8 @@ pub fn legal_moves(board: Board) -> List<Bundle> {
   }
 
   moves
+}
+
+pub fn random_move(board: Board, edit rng: random.Rng) -> Bundle {
+  rng.choice(legal_moves(board)) else panic("there's always a move")
 }
