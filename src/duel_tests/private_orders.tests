@@ -1,0 +1,73 @@
+// Neither player's private order leaks to the other.
+import random
+import ../board { Bundle, largest }
+import ../computer { Level }
+import ../duel { duel_with, game_of, last_hunch_of, with_game }
+import ../game { Deal }
+import ../helpers { chain_to, game_after, legal_moves }
+
+// Two games that differ only in your order get the same moves from you. They go on even if the
+// computer makes one of those orders.
+test "your order has no effect on the computer until you fill it" (seed: u32, level: Level) {
+  set_time_limit(120s)
+  var rng = random.new(seed)
+  deal = Deal.draw(edit rng)
+  others = game.private_orders(deal.counter).filter(size => not deal.has_order(size))
+  other = others[rng.below(others.size)]
+  var a = duel_with(deal, level), b = duel_with(Deal { ..deal, yours: other }, level)
+
+  while not game_of(a).is_over() {
+    moves = legal_moves(game_of(a).board).filter(size => size != deal.yours and size != other)
+    move = rng.choice(moves) else break
+    _ = a.answer("{move}")
+    _ = b.answer("{move}")
+    expect game_of(a).board == game_of(b).board and last_hunch_of(a) == last_hunch_of(b)
+  }
+}
+
+// Lines to type before a move: every `try` and a `plan`, which could each hint at an order.
+fn questions(target: Bundle) -> List<Text> {
+  ["board", "history", "help", "noodle", "1+1+1", "1", "plan", "plan {target}"]
+    + List.filled_by(largest, at => "try {at + 1}")
+}
+
+// Plays a game in which you head for `target`, and then make the smallest size. In each round, it
+// tries a twin for every other order that the computer could still be hiding. The computer builds
+// toward its order, so the replies to a move are only compared if it made the same size in both.
+// Returns how many of those there were.
+fn compare_with_twins(deal: Deal, level: Level, target: Bundle) -> Int {
+  var duel = duel_with(deal, level), compared = 0
+  while not game_of(duel).is_over() and not game_of(duel).board.has(deal.computers) {
+    before = copy duel
+    board = game_of(before).board
+    move = chain_to(board, target).first() else legal_moves(board)[0]
+    answers = questions(target).map(line => duel.answer(line))
+    reply = duel.answer("{move}")
+    expect game_of(duel).board.has(move)
+
+    for other in game.private_orders(deal.counter) {
+      if deal.has_order(other) or board.has(other) { continue }
+      twin_game = game_after(Deal { ..deal, computers: other }, board.sizes[1..])
+      var twin = with_game(before, twin_game)
+      expect twin.status() == before.status()
+      expect questions(target).map(line => twin.answer(line)) == answers
+
+      twin_reply = twin.answer("{move}")
+      after = game_of(twin).board
+      is_shown = game_of(twin).is_over() or after.has(other) or after.has(deal.computers)
+      if after == game_of(duel).board and not is_shown {
+        expect twin_reply == reply
+        compared += 1
+      }
+    }
+  }
+
+  compared
+}
+
+test "all that's printed is the same whatever the computer's order is" {
+  set_time_limit(120s)
+  var rng = random.new(each(0..4))
+  deal = Deal.draw(edit rng)
+  expect compare_with_twins(deal, each(Level.all), each(deal.yours, deal.computers)) > 0
+}

@@ -1,0 +1,31 @@
+// A seed gives the deal and the game that it always has.
+import ../computer { Level }
+import ../duel { Duel, game_of, make_moves }
+
+// The referee in test/whole_games.py takes its orders from this file, and not from what's printed.
+const listed_deals: [u8] = embed "../../test/deals.txt"
+
+test "each seed gives the deal that the referee expects" {
+  level = each(Level.all)
+  rows = listed_deals.utf8_lossy().lines()[1..].map(row => "{row}")
+  expect rows.size == 40
+  for seed, row in rows {
+    dealt = game_of(Duel.new(seed, level))
+    view = dealt.your_view()
+    orders = view.counter + [view.own_order, dealt.computer_view().own_order]
+    expect row == "{seed} {orders.map(order => "{order}").join(" ")}"
+  }
+}
+
+// These games were recorded from the built program. Your moves and the computer's alternate.
+test "the same seed, level and moves give the same game as they always have" {
+  (seed, level, sizes) = each(
+    (3, Level.apprentice, "2 4 5 10 14 28 42 19 33 37 34 36 21 49 22"),
+    (7, Level.cook, "2 3 4 8 12 14 17 25 33 41 35 38 46 40 9 50 7 43 45 28 30"),
+    (12, Level.master, "2 3 5 4 10 20 30 50 32 37 25 45 12 44"),
+  )
+  var duel = Duel.new(seed, level)
+  _ = make_moves(edit duel, sizes.words().list().chunks(2).map(turns => turns[0]).join(" "))
+  expect game_of(duel).board.sizes[1..].map(size => "{size}").join(" ") == sizes
+  expect game_of(duel).is_over()
+}
