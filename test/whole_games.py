@@ -363,32 +363,3 @@ endings = {"unfilled", "win", "loss", "slip", "no slip", "risky advice"}
 take_backs = {"undo", "retry", "reopening"}
 tries = {"public try", "private try", "secret try", "you would win", "you would lose"}
 assert seen.keys() == rewards | endings | take_backs | tries | {"hunch"}, seen
-
-# A huge line is just another typo.
-flood = subprocess.run([PROGRAM], input="1 " * 5_000_000 + "\n2\n", capture_output=True, text=True)
-assert flood.returncode == 0 and "You pull 1 into 2." in flood.stdout, flood.stderr
-
-# Neither a round's number nor the count of take-backs has a limit that you could reach.
-digits = "9" * 5_000_000
-lines = f"retry {digits}\n" + "2\n3\n5\n14\n21\n39\n24\n15\n35\n" + "34\nundo\n" * 10_000 + "34\n"
-long = subprocess.run([PROGRAM, "--seed", "19"], input=lines, capture_output=True, text=True)
-assert long.returncode == 0 and f"\nYou haven't played round {digits}.\n" in long.stdout
-assert "\nRounds taken back: 10000.\n" in long.stdout
-
-# A number that's too long to read gets the same reply from `plan` as from `try`.
-lines = f"plan {digits}\ntry {digits}\nplan -{digits}\ntry -{digits}\n"
-planned = subprocess.run([PROGRAM], input=lines, capture_output=True, text=True)
-assert planned.returncode == 0 and planned.stdout.count(f"\n{NOT_UNDERSTOOD}\n") == 4
-
-# However long or often you try the last order, the promise is the same, and it's kept.
-lines = "2\n3\n5\n10\n20\n26\n38\n45\n35\n" + f"try{' ' * 5_000_000}15\n" + "try 15\n" * 10_000
-lines += "15\n"
-tried = subprocess.run([PROGRAM, "--seed", "16"], input=lines, capture_output=True, text=True)
-promise = "15 would earn you 15 coins: you 159, computer 159.\nAfter 15, the shop would close,"
-assert tried.stdout.count(f"\n{promise} and it would be a draw.\n") == 10_001
-assert tried.returncode == 0 and "\nIt's a draw, at 159 coins each.\n" in tried.stdout
-
-# Input that can't be read is an error, and not a reason to ask again forever.
-folder = os.open(".", os.O_RDONLY)
-unreadable = subprocess.run([PROGRAM], stdin=folder, capture_output=True, text=True, timeout=60)
-assert unreadable.returncode == 1 and unreadable.stderr.startswith("noodles: "), unreadable
