@@ -39,9 +39,32 @@ test "a game's number deals it again" with scenarios {
   })
 }
 
+test "a seed may be negative, and a line may have capitals, CR LF or no ending" with scenarios {
+  with_game(() => {
+    lines = "PULL 1,Retry -1,retry 99999999999999999999,Fold 2 50,51,History,UNDO,1+1"
+    run = run_command("--seed -5", input: lines.replace(",", "\r\n"))
+    expect run.exit_code == 0
+    expect run.stdout.split_text("Your move?\n").map(reply => "{reply.cut_text("\n\n").0.trim()}")
+      == [
+        "Pull, Fold and Serve: game -5, against the cook",
+        "You pull 1 into 2.\nThe computer folds 2 and 1 into 3.",
+        "You haven't played round -1.",
+        "You haven't played round 99999999999999999999.",
+        "50 isn't on the board.",
+        "51 is too thick to lift. The largest bundle is 50.",
+        "Round 1: you 2, computer 3",
+        "Back to round 1.",
+        "You pull 1 into 2.\nThe computer folds 2 and 1 into 3.",
+        screen.farewell,
+      ]
+    expect run.stdout.contains("\nOrders      13  17  24  26  35  40  45  48  private 41\n")
+  })
+}
+
 test "a wrong option exits with 2" with scenarios {
   with_game(() => {
-    expect run_command("--level wizard").exit_code == 2
+    run = run_command("--level wizard")
+    expect run.exit_code == 2 and run.stdout == "" and run.stderr.contains("apprentice")
     expect run_command("--seed soon").exit_code == 2
   })
 }

@@ -64,6 +64,24 @@ test "try promises nothing for the computer's order, though it pays, even after 
   expect duel.answer("try 44") == reply
 }
 
+test "a try of the computer's order still says what it would leave within reach" {
+  var duel = Duel.new(1, :cook)
+  _ = make_moves(edit duel, "2 3 12 14")
+  expect_replies(edit duel, [
+    ("try 48", "After 48, the computer could make private 42."),
+    (
+      "48",
+      """
+        You fold 36 and 12 into 48.
+        That's the computer's private order! 48 coins to you.
+        The computer folds 48 and 1 into 49.
+        """,
+    ),
+    ("undo", "Back to round 5."),
+    ("try 48", "After 48, the computer could make private 42."),
+  ])
+}
+
 test "trying the last order says that the shop would close" {
   deal = Deal { counter: [12, 20, 21, 28, 33, 36, 41, 49], yours: 46, computers: 38 }
   sizes: List<Bundle> = [2, 3, 5, 8, 11, 12, 20, 28, 36, 41, 49, 33]

@@ -64,6 +64,18 @@ test "the look back warns you if its move would give your private order away" {
   expect duel.answer("try 6").ends_with("private 39.")
 }
 
+test "it warns of your private order even if you went on to fill it" {
+  var duel = Duel.new(83, :apprentice)
+  reply = make_moves(edit duel, "2 5 4 13 21 15 50 48")
+  expect reply.contains("\nThat's your private order! 48 coins to you.\n")
+  expect ending(reply) == [
+    "The computer wins, by 156 coins to 132.",
+    "Look at round 6: 27 was worth 16 more at the counter than 15.",
+    "But after 27, the computer could make private 48.",
+  ]
+  expect duel.answer("history").ends_with("\nRound 8: you 48 (+48), computer 27 (+27)")
+}
+
 test "it has no warning for a move that would close the shop" {
   var duel = Duel.new(1440, :cook)
 

@@ -1,10 +1,60 @@
-// Neither player's private order leaks to the other.
+// What happens when a private order is made, and that neither leaks before then.
 import random
 import ../board { Bundle, largest }
 import ../computer { Level }
-import ../duel { duel_with, game_of, last_hunch_of, with_game }
+import ../duel { Duel, duel_with, expect_replies, game_of, last_hunch_of, make_moves, with_game }
 import ../game { Deal }
 import ../helpers { chain_to, game_after, legal_moves }
+
+test "both private orders can be filled in one round, and the hunches then stop" {
+  var duel = Duel.new(64, :cook)
+  expect make_moves(edit duel, "2 4 11 29 5").contains("Building toward 42")
+  _ = duel.answer("41")
+  expect_replies(edit duel, [
+    (
+      "40",
+      """
+        You fold 29 and 11 into 40.
+        That's your private order! 40 coins to you.
+        The computer folds 39 and 3 into 42.
+        That's the computer's private order! 42 coins to the computer.
+        """,
+    ),
+    ("46", "You fold 39 and 7 into 46.\nThe computer folds 7 and 5 into 12."),
+  ])
+  expect duel.answer("history").lines()[6] == "Round 7: you 40 (+40), computer 42 (+42)"
+}
+
+test "the computer goes on guessing after it takes your order, and you're shown its coins" {
+  var duel = Duel.new(286, :cook)
+  _ = make_moves(edit duel, "2 3 14 8 9")
+  expect_replies(edit duel, [
+    (
+      "42",
+      """
+        You fold 28 and 14 into 42.
+        The computer folds 42 and 7 into 49.
+        That was your private order! 49 coins to the computer. It isn't told.
+        It eyes your bundles. "Building toward 43, are we?"
+        """,
+    ),
+    ("plan", "49 has been made already."),
+    (
+      "26",
+      """
+        You fold 22 and 4 into 26.
+        The computer folds 26 and 14 into 40.
+        It eyes your bundles. "Building toward 33, are we?"
+        """,
+    ),
+    (
+      "try 48",
+      "48 would earn you 48 coins: you 62, computer 99.\nAfter 48, the computer could make 34 or 41.",
+    ),
+  ])
+  expect duel.answer("48").ends_with("you 62, computer 140")
+  expect duel.answer("history").lines()[5] == "Round 6: you 42, computer 49 (+49)"
+}
 
 // Two games that differ only in your order get the same moves from you. They go on even if the
 // computer makes one of those orders.
