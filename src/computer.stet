@@ -1,11 +1,11 @@
 // Chooses what the computer does and says. It's given only a ComputerView, so it can't look at your
 // order.
 import random
-import ./board { Bundle, Recipe, largest }
+import ./board { Bundle, Recipe }
 import ./chains { Position, Sizes }
+import ./counter_search { lead_at_counter, pay_for }
 import ./game { ComputerView }
 import ./guessing { Guess, guess_order }
-import ./worths { best_reply, worth_of }
 
 // The computer tries every move for `turns_ahead` turns after its own, and then every run of orders
 // that could follow. On a careless turn, it doesn't look at what you could do at the counter.
@@ -14,9 +14,6 @@ pub table Level | turns_ahead: Int | careless_chance: F64 {
   cook          | 0                | 0.25
   master        | 3                | 0.0
 }
-
-// More than all the orders pay together.
-const unbeatable = 10_000
 
 // All that the computer remembers from one turn to the next.
 pub type Computer { level: Level, rng: random.Rng, pub readonly last_hunch: Bundle? = none }
@@ -101,7 +98,7 @@ fn choose_size(view: ComputerView, level: Level, edit rng: random.Rng) -> Bundle
     public_worth = if is_careless {
       pay_for(size, counter)
     } else {
-      lead_after(position, size, counter, level.turns_ahead, -unbeatable, unbeatable)
+      lead_at_counter(position, size, counter, level.turns_ahead)
     }
 
     pay = private_pay(size, view.own_order, guesses)
@@ -156,109 +153,4 @@ fn prospect(position: Position, order: Bundle) -> F64 {
 fn threat(position: Position, order: Bundle) -> F64 {
   if position.made.includes(order) { return 0.0 }
   F64(order) * if position.in_reach.includes(order) { 1.0 } else { 0.7 }
-}
-
-fn pay_for(size: Bundle, counter: Sizes) -> Int {
-  if counter.includes(size) { size } else { 0 }
-}
-
-// What making `size` earns at the counter, less the rival's best reply there, if that's above 0.
-pub fn worth_at_counter(position: Position, size: Bundle, counter: Sizes) -> Int {
-  proved require position.in_reach.holds(size)
-  claim result == worth_of(position, size, counter)
-
-  lead_after(position, size, counter, turns_ahead: 0, low: -unbeatable, high: unbeatable)
-}
-
-// A search's numbers change by at most one bundle for each size that's made, so they stay small.
-spec fn has_room(position: Position, turns_ahead: Int, low: Int, high: Int) -> Bool {
-  turns_ahead >= position.sizes_left() - largest
-    and max(low.abs(), high.abs()) + largest * position.sizes_left()
-      <= unbeatable + 2 * largest * largest
-}
-
-// Whether a search that found `lead` has the true one, or else the side of it that's out of bounds.
-spec fn is_right_within(lead: Int, truth: Int, low: Int, high: Int) -> Bool {
-  (lead <= low or lead <= truth) and (lead >= high or lead >= truth)
-}
-
-// How many more of the counter's coins the player who makes `size` gets than the rival, if both
-// play their best from there. This is an alpha-beta search, so a result that isn't between `low`
-// and `high` only says which side the true one is on.
-fn lead_after(
-  position: Position,
-  size: Bundle,
-  counter: Sizes,
-  turns_ahead: Int,
-  low: Int,
-  high: Int,
-) -> Int {
-  proved require position.in_reach.holds(size)
-  proved require has_room(position, turns_ahead + 1, low, high)
-  decreases (position.sizes_left(), 0)
-  claim if turns_ahead <= 0 {
-    is_right_within(result, worth_of(position, size, counter), low, high)
-  }
-
-  claim result.abs() <= unbeatable + largest * position.sizes_left()
-  claim never panics except ["deep recursion"]
-  claim terminates
-
-  proof chains.a_move_leaves_one_size_fewer(position, size)
-  pay = pay_for(size, counter)
-  pay - best_lead(position.after(size), counter, turns_ahead, pay - high, pay - low)
-}
-
-// The same for the best move of whoever is next.
-fn best_lead(position: Position, counter: Sizes, turns_ahead: Int, low: Int, high: Int) -> Int {
-  proved require has_room(position, turns_ahead, low, high)
-  decreases (position.sizes_left(), 1)
-  claim if turns_ahead <= 0 {
-    is_right_within(result, best_reply(position, counter), low, high)
-  }
-
-  claim result.abs() <= unbeatable + largest * position.sizes_left()
-  claim never panics except ["deep recursion"]
-  claim terminates
-
-  proof worths.the_best_reply_is_the_greatest(position, counter, largest)
-  if position.is_closed(counter) { return 0 }
-
-  // Past the last full turn, a player either serves an order or is assumed to have a harmless move.
-  is_last = turns_ahead <= 0
-  serving = position.in_reach.among(counter)
-  building = if is_last { Sizes.of([]) } else { position.in_reach.except(counter) }
-  var best = if is_last { 0 } else { -unbeatable }
-  for pass, moves in [serving, building] {
-    invariant if is_last {
-      best >= 0 and (best <= low or best <= best_reply(position, counter))
-    }
-
-    invariant every order: Bundle {
-      if is_last and best < high and pass > 0 and serving.holds(order) {
-        worth_of(position, order, counter) <= best
-      }
-    }
-
-    for size in copy moves {
-      invariant if is_last {
-        best >= 0 and (best <= low or best <= best_reply(position, counter))
-      }
-
-      invariant every order: Bundle {
-        if is_last and best < high and serving.holds(order) and not _rest.holds(order) {
-          worth_of(position, order, counter) <= best
-        }
-      }
-
-      invariant every left: Bundle {
-        if _rest.holds(left) { position.in_reach.holds(left) }
-      }
-
-      if best >= high { return best }
-      best = max(best, lead_after(position, size, counter, turns_ahead - 1, max(low, best), high))
-    }
-  }
-
-  best
 }

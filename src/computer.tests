@@ -1,5 +1,5 @@
 import ./game { Deal, Game, maker_of }
-import ./helpers { after, board_from, game_after, legal_moves, make, short_game }
+import ./helpers { after, game_after, legal_moves, make, short_game }
 
 fn masters_choice(deal: Deal, sizes: [Bundle]) -> Bundle {
   var rng = random.new(each(0..5))
@@ -105,26 +105,6 @@ test "it says a hunch once" {
   var computer = Computer.new(:cook, random.new(1))
   expect computer.new_hunch(view) == 36
   expect computer.new_hunch(view) is none
-}
-
-// Minimax, with nothing pruned.
-fn plain_lead(position: Position, counter: [Bundle], turns_ahead: Int) -> Int {
-  if counter.all(order => position.made.includes(order)) { return 0 }
-
-  var leads: List<Int> = if turns_ahead <= 0 { [0] } else { [] }
-  for size in copy position.in_reach {
-    if turns_ahead <= 0 and not counter.has(size) { continue }
-    pay = if counter.has(size) { size } else { 0 }
-    leads.push(pay - plain_lead(position.after(size), counter, turns_ahead - 1))
-  }
-
-  leads.max() else panic("there's always a move")
-}
-
-test "pruning doesn't change the search's answer" (counter: [Bundle; 4], picks: [u8; 6]) {
-  position = Position.of(board_from(picks).sizes)
-  expect best_lead(position, Sizes.of(counter), 2, -unbeatable, unbeatable)
-    == plain_lead(position, counter, 2)
 }
 
 // Stands in for a person, who serves what they can, avoids handing over an order, and otherwise

@@ -1,7 +1,7 @@
 // The look back: finds the round in which you gave up the most at the counter.
 import ./board { Bundle, largest }
 import ./chains { Position, Sizes }
-import ./computer { worth_at_counter }
+import ./counter_search { worth_at_counter }
 import ./game { YourView }
 import ./worths { worth_of }
 

@@ -1,5 +1,5 @@
 // What a move is worth at the counter, said plainly. It's only for claims, which hold the search in
-// computer.stet to it.
+// counter_search.stet to it.
 import ./board { Bundle, largest }
 import ./chains { Position, Sizes }
 
