@@ -42,6 +42,91 @@ pub fn Computer.new_hunch(edit self, view: ComputerView) -> Bundle? {
   order
 }
 
+fn choose_size(view: ComputerView, level: Level, edit rng: random.Rng) -> Bundle {
+  proved require any size: Bundle { view.board.can_make(size) }
+  claim view.board.can_make(result)
+  claim minds_the_last_order(view, result)
+  claim terminates
+
+  prove every size: Bundle {
+    Position.of(view.board.sizes).in_reach.holds(size) == view.board.can_make(size)
+  } by {
+    chains.moves_in_reach_are_the_legal_ones(view.board, size)
+  }
+
+  match last_in_reach(view) {
+    none => choose_ordinary_move(view, level, edit rng)
+    some(last) => choose_at_last_order(view, last, level, edit rng)
+  }
+}
+
+// An ordinary move scores what it gains at the counter, what it earns from a private order now, and
+// what the private orders are worth after it.
+fn choose_ordinary_move(view: ComputerView, level: Level, edit rng: random.Rng) -> Bundle {
+  proved require any size: Bundle { Position.of(view.board.sizes).in_reach.holds(size) }
+  claim Position.of(view.board.sizes).in_reach.holds(result)
+
+  position = Position.of(view.board.sizes)
+  counter = Sizes.of(view.counter)
+  guesses = guess_order(view)
+  luck = draw_luck(position, level, edit rng)
+  best = luck.options.max_by(option => {
+    at_counter = if luck.is_careless {
+      pay_for(option.size, counter)
+    } else {
+      lead_at_counter(position, option.size, counter, level.turns_ahead)
+    }
+
+    F64(at_counter)
+      + private_pay(option.size, view.own_order, guesses)
+      + private_outlook(position.after(option.size), view.own_order, guesses)
+      + option.tie_breaker
+  }) else panic("there's a move while an order waits")
+
+  best.size
+}
+
+// The whole rule for when `last` is the only order left, and either player could close the shop.
+fn choose_at_last_order(
+  view: ComputerView,
+  last: Bundle,
+  level: Level,
+  edit rng: random.Rng,
+) -> Bundle {
+  proved require Position.of(view.board.sizes).in_reach.holds(last)
+  claim Position.of(view.board.sizes).in_reach.holds(result)
+  claim result == last
+    or (view.known_coins(:computer) + last <= view.known_coins(:you)
+      and expects_over(view, result, 2 * last))
+
+  if view.known_coins(:computer) + last > view.known_coins(:you) { return last }
+
+  // Passing up the last order loses its coins and hands them to you, so it costs twice its size.
+  position = Position.of(view.board.sizes)
+  guesses = guess_order(view)
+  options = draw_luck(position, level, edit rng).options.filter(option => {
+    option.size == last or private_pay(option.size, view.own_order, guesses) > F64(2 * last)
+  })
+
+  // No level is careless now, and it only counts on a private order that it makes at once.
+  counter = Sizes.of(view.counter)
+  best = options.max_by(option => {
+    F64(lead_at_counter(position, option.size, counter, level.turns_ahead))
+      + private_pay(option.size, view.own_order, guesses)
+      + option.tie_breaker
+  }) else panic("serving the last order is an option")
+
+  best.size
+}
+
+fn last_in_reach(view: ComputerView) -> Bundle? {
+  claim every last: Bundle { (result == last) == view.is_last_in_reach(last) }
+
+  last = try view.counter.first_where(order => not view.board.has(order))
+  is_only = view.counter.all(order => order == last or view.board.has(order))
+  if is_only and view.board.recipe_for(last) is not none { last } else { none }
+}
+
 // The computer passes up the last order only if it doesn't know that serving it would win, and
 // expects `size` to pay over twice as much.
 pub spec fn minds_the_last_order(view: ComputerView, size: Bundle) -> Bool {
@@ -59,72 +144,41 @@ pub spec fn expects_over(view: ComputerView, size: Bundle, coins: Int) -> Bool {
   private_pay(size, view.own_order, guess_order(view)) > F64(coins)
 }
 
-fn choose_size(view: ComputerView, level: Level, edit rng: random.Rng) -> Bundle {
-  proved require any size: Bundle { view.board.can_make(size) }
-  claim view.board.can_make(result)
-  claim minds_the_last_order(view, result)
-  claim terminates
+// A legal move, and up to half a coin that's added to its score.
+data Option { size: Bundle, tie_breaker: F64 }
 
-  last_order = last_in_reach(view)
-  if last_order is some(last) and view.known_coins(:computer) + last > view.known_coins(:you) {
-    return last
+// The random numbers of one turn.
+data Luck { is_careless: Bool, options: List<Option> }
+
+// A turn draws them all, even those that it won't use, or a seed's game would change.
+fn draw_luck(position: Position, level: Level, edit rng: random.Rng) -> Luck {
+  claim every option in result.options { position.in_reach.holds(option.size) }
+  claim every size: Bundle {
+    if position.in_reach.holds(size) {
+      any option in result.options { option.size == size }
+    }
   }
 
-  position = Position.of(view.board.sizes)
-  counter = Sizes.of(view.counter)
-  guesses = guess_order(view)
-
-  // Once either player could close the shop, it takes care, and only counts on a private order that
-  // it makes now.
-  is_last_call = last_order is not none
-  is_careless = rng.chance(level.careless_chance) and not is_last_call
-
-  prove every size: Bundle { position.in_reach.holds(size) == view.board.can_make(size) } by {
-    chains.moves_in_reach_are_the_legal_ones(view.board, size)
-  }
-
-  var options = List<(Bundle, F64)>()
+  is_careless = rng.chance(level.careless_chance)
+  var options = List<Option>()
   for size in copy position.in_reach {
     invariant every left: Bundle {
       if _rest.holds(left) { position.in_reach.holds(left) }
     }
 
-    invariant every option in options { position.in_reach.holds(option.0) }
-    invariant every option in options { minds_the_last_order(view, option.0) }
-    invariant options.size > 0
-      or if last_order is some(last) { _rest.holds(last) } else { _rest == position.in_reach }
+    invariant every option in options { position.in_reach.holds(option.size) }
+    invariant every done: Bundle {
+      if position.in_reach.holds(done) and not _rest.holds(done) {
+        any option in options { option.size == done }
+      }
+    }
+
     decreases _rest.word()
 
-    public_worth = if is_careless {
-      pay_for(size, counter)
-    } else {
-      lead_at_counter(position, size, counter, level.turns_ahead)
-    }
-
-    pay = private_pay(size, view.own_order, guesses)
-    var worth = F64(public_worth) + pay
-    if not is_last_call {
-      worth += private_outlook(position.after(size), view.own_order, guesses)
-    }
-
-    // Every size draws its number, even one that's then left out, or a seed's game would change.
-    tie_breaker = rng.float() / 2.0
-
-    // Passing up the last order loses its coins and hands them to you, so it costs twice its size.
-    if last_order is some(last) and size != last and not pay > F64(2 * last) { continue }
-    options.push((size, worth + tie_breaker))
+    options.push(Option { size, tie_breaker: rng.float() / 2.0 })
   }
 
-  (best, _) = options.max_by(option => option.1) else panic("there's a move while an order waits")
-  best
-}
-
-fn last_in_reach(view: ComputerView) -> Bundle? {
-  claim every last: Bundle { (result == last) == view.is_last_in_reach(last) }
-
-  last = try view.counter.first_where(order => not view.board.has(order))
-  is_only = view.counter.all(order => order == last or view.board.has(order))
-  if is_only and view.board.recipe_for(last) is not none { last } else { none }
+  Luck { is_careless, options }
 }
 
 // What making `size` earns from the computer's private order, or from the ones you might have.
