@@ -1,5 +1,8 @@
 // One game against the computer, as a conversation: a line goes in, and a reply comes out.
-part endings, promises, secrets, take_backs
+// `Duel.play_round` plays a round, and duel_spec.stet says what the claims here mean by one.
+part duel_spec
+part duel_proofs/forecasts, duel_proofs/last_order, duel_proofs/look_back, duel_proofs/plans
+part duel_proofs/private_orders, duel_proofs/take_backs
 
 import random
 import ./board { Board, Bundle, Recipe, Refusal, largest }
@@ -55,98 +58,6 @@ pub fn Duel.status(self) -> Text {
   screen.status(@game.your_view())
 }
 
-// While the shop is open, there's a plan for every size, and it can be played to its end.
-pub proof fn there_is_always_a_plan(duel: Duel, size: Bundle) {
-  require not duel.game.is_over()
-
-  spec view = duel.game.your_view()
-  claim screen.way_to(view, size) is some(chain)
-    and Position.of(duel.game.board.sizes).can_play(chain, size, Sizes.of(view.counter))
-}
-
-// After `retry` of the round that the look back names, its move is legal, and none is worth more.
-pub proof fn the_look_back_offers_a_best_move(closed: Duel, slip: Slip, retried: Duel) {
-  require slips.worst(closed.game.your_view()) == slip
-  require has_taken_back(closed, :round(slip.round), retried)
-
-  spec position = Position.of(retried.game.board.sizes)
-  spec counter = Sizes.of(retried.game.your_view().counter)
-  claim is_legal(:size(slip.best), retried.game)
-  claim every size: Bundle {
-    if is_legal(:size(size), retried.game) {
-      worth_of(position, size, counter) <= worth_of(position, slip.best, counter)
-    }
-  }
-
-  spec view = closed.game.your_view()
-  prove retried.game.board.sizes == view.board.sizes[..2 * slip.round - 1]
-  prove every size: Bundle {
-    position.in_reach.holds(size) == retried.game.board.can_make(size)
-  } by {
-    chains.moves_in_reach_are_the_legal_ones(retried.game.board, size)
-  }
-
-  prove every size: Bundle {
-    slips.gain(view, slip.round, size) <= slips.gain(view, slip.round, slip.best)
-  }
-}
-
-// The look back warns you just when `try` of its move, after `retry`, would list your private
-// order.
-pub proof fn the_look_back_warns_as_try_would(closed: Duel, slip: Slip, retried: Duel) {
-  require slips.worst(closed.game.your_view()) == slip
-  require has_taken_back(closed, :round(slip.round), retried)
-
-  spec view = retried.game.your_view()
-  claim screen.needs_warning(closed.game.your_view(), slip)
-    == (forecasts.of(view, slip.best).verdict is none
-      and forecasts.exposed_orders(view, view.board.sizes, slip.best).has(view.own_order))
-}
-
-spec fn size_of(move: Move) -> Int {
-  match move {
-    :sum_of(recipe) => recipe.first + recipe.second
-    :size(size) => size
-  }
-}
-
-spec fn is_legal(move: Move, game: Game) -> Bool {
-  if game.is_over() { return false }
-  match move {
-    :sum_of(recipe) => game.board.accepts(recipe)
-    :size(size) => 1 <= size <= largest and game.board.can_make(size)
-  }
-}
-
-// A round keeps the computer as it was, for a take-back.
-spec fn has_remembered(before: Duel, after: Duel) -> Bool {
-  identical(after.past_computers, before.past_computers + [before.computer])
-    and after.taken_back == before.taken_back
-    and after.has_quit == before.has_quit
-}
-
-spec fn round_named(rewind: Rewind, game: Game) -> Int? {
-  match rewind {
-    :last_round => game.rounds_played()
-    :round(round) => round
-    :huge_round(_) => none
-  }
-}
-
-// A round that's in the history is taken back with all after it, and any other changes nothing.
-spec fn has_taken_back(before: Duel, rewind: Rewind, after: Duel) -> Bool {
-  if round_named(rewind, before.game) is some(round) and 1 <= round <= before.game.rounds_played() {
-    game.is_start_of(round, before.game, after.game)
-      and not after.game.is_over()
-      and identical(after.computer, before.past_computers[round - 1])
-      and identical(after.past_computers, before.past_computers[..round - 1])
-      and after.taken_back == before.taken_back + before.game.rounds_played() - round + 1
-      and after.has_quit == before.has_quit
-  } else {
-    identical(after, before)
-  }
-}
-
 pub fn Duel.answer(edit self, line: [u8]) -> Text {
   proved require not @has_quit
 
@@ -162,12 +73,13 @@ pub fn Duel.answer(edit self, line: [u8]) -> Text {
     else => identical(self, old self)
   }
 
-  // The proofs in secrets.stet rest on this.
+  // A round goes as `has_replied` tells it. The proofs about the last order, the private orders and
+  // take-backs all rest on this.
   claim if commands.parse(line) is some(:make(move)) and is_legal(move, old @game) {
     has_replied(old self, move, self, result)
   }
 
-  // The proof in promises.stet rests on this.
+  // The proof about `try` rests on this.
   claim if commands.parse(line) is some(:preview(move)) and is_legal(move, old @game) {
     result == screen.preview(@game.your_view(), size_of(move))
   }
@@ -197,20 +109,8 @@ pub fn Duel.answer(edit self, line: [u8]) -> Text {
   }
 }
 
-// Tries the move on a copy of the board, and not of the game, which would show whether it's the
-// computer's private order.
-fn Duel.preview(self, move: Move) -> Text {
-  var board = copy @game.board
-  size = board.make(recipe_of(move, board))
-  screen.preview(@game.your_view(), size)
-}
-
-fn Duel.plan(self, target: Int?) -> Text {
-  size = if target is some(number) { bundle_of(number) } else { none }
-  screen.plan(@game.your_view(), size)
-}
-
-// Takes your turn and then the computer's, or fails with a Refusal.
+// A round is your move and then, while the shop is open, the computer's move and its hunch. This
+// fails with a Refusal if your move isn't legal.
 fn Duel.play_round(edit self, move: Move) -> Text {
   proved require not @game.is_over()
   claim succeeds == is_legal(move, old @game)
@@ -253,6 +153,19 @@ fn Duel.take_back(edit self, rewind: Rewind) -> Text {
 }
 
 fn count_is_full() -> never { panic("nobody lives to take back 2^63 rounds") }
+
+// Tries the move on a copy of the board, and not of the game, which would show whether it's the
+// computer's private order.
+fn Duel.preview(self, move: Move) -> Text {
+  var board = copy @game.board
+  size = board.make(recipe_of(move, board))
+  screen.preview(@game.your_view(), size)
+}
+
+fn Duel.plan(self, target: Int?) -> Text {
+  size = if target is some(number) { bundle_of(number) } else { none }
+  screen.plan(@game.your_view(), size)
+}
 
 fn recipe_of(move: Move, board: Board) -> Recipe {
   match move {

@@ -113,50 +113,3 @@ proof fn rounds_read_alike(
     }
   }
 }
-
-// What follows your legal move, in terms of the views that the computer and the screen are given.
-spec fn has_replied(before: Duel, move: Move, after: Duel, reply: Text) -> Bool {
-  opaque
-
-  (yours, halfway) = after_moving(before.game, move) else return false
-  if halfway.is_over() {
-    return identical(after.computer, before.computer) and reply == told(after, yours, none, none)
-  }
-
-  if not any next: Bundle { halfway.board.can_make(next) } { return false }
-  (recipe, chooser) = after_choosing(before.computer, halfway.computer_view()) else return false
-  if after.game.board.sizes != halfway.board.sizes + [recipe.first + recipe.second] { return false }
-  if after.game.is_over() {
-    return identical(after.computer, chooser) and reply == told(after, yours, recipe, none)
-  }
-
-  (hunch, guesser) = after_guessing(chooser, after.game.computer_view()) else return false
-  identical(after.computer, guesser) and reply == told(after, yours, recipe, hunch)
-}
-
-fn told(after: Duel, yours: Recipe, computers: Recipe?, hunch: Bundle?) -> Text? {
-  screen.round(after.game.your_view(), screen.Round { yours, computers, hunch }, after.taken_back)
-}
-
-// A claim can't make a call that edits its argument, so these three make it on a copy.
-fn after_moving(before: Game, move: Move) -> (Recipe, Game)? {
-  if before.is_over() { return none }
-  var after = copy before
-  recipe = recipe_of(move, before.board) catch _ { return none }
-  _ = after.play(recipe) catch _ { return none }
-  (recipe, after)
-}
-
-fn after_choosing(computer: Computer, view: game.ComputerView) -> (Recipe, Computer)? {
-  proved require any size: Bundle { view.board.can_make(size) }
-
-  var chooser = copy computer
-  recipe = chooser.choose_recipe(view)
-  (recipe, chooser)
-}
-
-fn after_guessing(computer: Computer, view: game.ComputerView) -> (Bundle?, Computer)? {
-  var guesser = copy computer
-  hunch = guesser.new_hunch(view)
-  (hunch, guesser)
-}
