@@ -1,4 +1,5 @@
 // The shared board of bundle sizes, and the one way to add to it.
+part rounds
 
 // Without a largest bundle, a player could stall forever by doubling.
 pub const largest = 50

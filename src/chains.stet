@@ -114,6 +114,13 @@ pub proof fn moves_in_reach_are_the_legal_ones(board: Board, size: Bundle) {
   claim Position.of(board.sizes).in_reach.holds(size) == board.can_make(size)
 }
 
+// Without this, the proof that the look back may weigh your own move takes a long search.
+pub proof fn your_move_was_in_reach(board: Board, round: Int) {
+  require 1 <= round <= board.rounds_played()
+
+  claim Position.of(board.before_round(round)).in_reach.holds(board.your_move_in(round))
+}
+
 // Returns the fewest sizes that lead to `target`, in an order that they can be made, or none if the
 // shop would close first whichever way you went. The list is empty if it's made already.
 pub fn Position.shortest_chain(self, target: Bundle, counter: Sizes) -> List<Bundle>? {

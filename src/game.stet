@@ -165,8 +165,7 @@ pub fn verdict_for(your_coins: Int, computers_coins: Int) -> Verdict {
   }
 }
 
-// A round is your move and the computer's reply, if any. Rounds count from 1.
-pub fn Game.rounds_played(self) -> Int { @board.sizes.size / 2 }
+pub fn Game.rounds_played(self) -> Int { @board.rounds_played() }
 
 // Takes back `round` and all after it.
 pub fn Game.go_back_to(edit self, round: Int) {
@@ -174,7 +173,7 @@ pub fn Game.go_back_to(edit self, round: Int) {
   claim is_start_of(round, old self, self)
   claim not @is_over()
 
-  @board.truncate(2 * round - 1)
+  @board.truncate(@board.before_round(round).size)
 }
 
 // Whether `earlier` is `game` as it was at the start of `round`.

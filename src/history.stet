@@ -8,27 +8,24 @@ pub data Turn { size: Bundle, coins: Int }
 pub data PastRound { yours: Turn, computers: Turn? }
 
 pub fn rounds(view: YourView) -> List<PastRound> {
-  claim result.size == view.board.sizes.size / 2
+  claim result.size == view.board.rounds_played()
   claim every at, round in result { is_round(view, at + 1, round) }
 
-  sizes = view.board.sizes
   var played = List<PastRound>()
-  for at in 1..sizes.size by 2 {
-    computers = sizes.get(at + 1).map(size => turn(view, size))
-    played.push(PastRound { yours: turn(view, sizes[at]), computers })
+  for number in 1..view.board.rounds_played() + 1 {
+    computers = view.board.computers_move_in(number).map(size => turn(view, size))
+    played.push(PastRound { yours: turn(view, view.board.your_move_in(number)), computers })
   }
 
   played
 }
 
 spec fn is_round(view: YourView, number: Int, round: PastRound) -> Bool {
-  sizes = view.board.sizes
-  1 <= number <= sizes.size / 2
-    and round.yours == turn(view, sizes[2 * number - 1])
-    and if 2 * number < sizes.size {
-      round.computers == turn(view, sizes[2 * number])
-    } else {
-      round.computers is none
+  1 <= number <= view.board.rounds_played()
+    and round.yours == turn(view, view.board.your_move_in(number))
+    and match view.board.computers_move_in(number) {
+      some(size) => round.computers == turn(view, size)
+      none => round.computers is none
     }
 }
 

@@ -228,8 +228,8 @@ fn look_back(view: YourView) -> Text {
 
 // Whether the look back's move, made in its round, would let the computer make your private order.
 pub fn needs_warning(view: YourView, slip: Slip) -> Bool {
-  proved require 1 <= slip.round <= view.board.sizes.size / 2
+  proved require 1 <= slip.round <= view.board.rounds_played()
 
-  made = view.board.sizes[..2 * slip.round - 1]
+  made = view.board.before_round(slip.round)
   forecasts.exposed_orders(view, made, slip.best).has(view.own_order)
 }

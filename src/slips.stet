@@ -12,24 +12,24 @@ pub data Slip { round: Int, made: Bundle, best: Bundle, margin: Int }
 pub spec fn gain(view: YourView, round: Int, size: Bundle) -> Int {
   opaque
 
-  if not 1 <= round <= view.board.sizes.size / 2 { return 0 }
-  position = Position.of(view.board.sizes[..2 * round - 1])
+  if not 1 <= round <= view.board.rounds_played() { return 0 }
+  position = Position.of(view.board.before_round(round))
   counter = Sizes.of(view.counter)
   if not position.in_reach.holds(size) { return 0 }
-  worth_of(position, size, counter) - worth_of(position, view.board.sizes[2 * round - 1], counter)
+  worth_of(position, size, counter) - worth_of(position, view.board.your_move_in(round), counter)
 }
 
 // Whether the round was played, and your move made neither private order.
 spec fn counts(view: YourView, round: Int) -> Bool {
-  1 <= round <= view.board.sizes.size / 2
-    and view.board.sizes[2 * round - 1] != view.own_order
-    and view.board.sizes[2 * round - 1] != view.computers_order
+  1 <= round <= view.board.rounds_played()
+    and view.board.your_move_in(round) != view.own_order
+    and view.board.your_move_in(round) != view.computers_order
 }
 
 // Whether `slip` is its round's, above 0, with the best move there, and the smallest if tied.
 spec fn is_slip(view: YourView, slip: Slip) -> Bool {
-  1 <= slip.round <= view.board.sizes.size / 2
-    and slip.made == view.board.sizes[2 * slip.round - 1]
+  1 <= slip.round <= view.board.rounds_played()
+    and slip.made == view.board.your_move_in(slip.round)
     and 0 < slip.margin
     and slip.margin == gain(view, slip.round, slip.best)
     and every size: Bundle {
@@ -58,10 +58,10 @@ spec fn is_worst_before(end: Int, view: YourView, found: Slip?) -> Bool {
 
 // Returns none if no slip is above 0.
 pub fn worst(view: YourView) -> Slip? {
-  claim is_worst_before(view.board.sizes.size / 2 + 1, view, result)
+  claim is_worst_before(view.board.rounds_played() + 1, view, result)
 
   var found: Slip? = none
-  for round in 1..view.board.sizes.size / 2 + 1 {
+  for round in 1..view.board.rounds_played() + 1 {
     // Only a larger slip replaces the one that's found, so a tie goes to the earlier round.
     invariant is_worst_before(round, view, found)
 
@@ -75,14 +75,15 @@ pub fn worst(view: YourView) -> Slip? {
 
 // Of the moves that tie for best, this names the smallest, unless yours is one of them.
 fn slip_in(view: YourView, round: Int) -> Slip {
-  proved require 1 <= round <= view.board.sizes.size / 2
-  claim result.round == round and result.made == view.board.sizes[2 * round - 1]
+  proved require 1 <= round <= view.board.rounds_played()
+  claim result.round == round and result.made == view.board.your_move_in(round)
   claim every size: Bundle { gain(view, round, size) <= result.margin }
   claim result.margin == 0 or is_slip(view, result)
 
-  position = Position.of(view.board.sizes[..2 * round - 1])
+  position = Position.of(view.board.before_round(round))
   counter = Sizes.of(view.counter)
-  made = view.board.sizes[2 * round - 1]
+  made = view.board.your_move_in(round)
+  proof chains.your_move_was_in_reach(view.board, round)
   worth = worth_at_counter(position, made, counter)
 
   var slip = Slip { round, made, best: made, margin: 0 }

@@ -17,7 +17,7 @@ pub proof fn the_look_back_offers_a_best_move(closed: Duel, slip: Slip, retried:
   }
 
   spec view = closed.game.your_view()
-  prove retried.game.board.sizes == view.board.sizes[..2 * slip.round - 1]
+  prove retried.game.board.sizes == view.board.before_round(slip.round)
   prove every size: Bundle {
     position.in_reach.holds(size) == retried.game.board.can_make(size)
   } by {
