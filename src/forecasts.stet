@@ -11,8 +11,7 @@ pub fn of(view: YourView, size: Bundle) -> Forecast {
   claim (result.verdict is not none)
     == every order in view.counter { order == size or view.board.has(order) }
 
-  // The computer's private order pays too, but promising its coins would give it away.
-  coins = if view.counter.has(size) or size == view.own_order { size } else { 0 }
+  coins = view.orders_to_forecast().pay_for(size)
   (your_coins, computers_coins) = (view.your_coins + coins, view.computers_coins)
   is_last = Position.of(view.board.sizes).after(size).is_closed(Sizes.of(view.counter))
   verdict = if is_last { verdict_for(your_coins, computers_coins) } else { none }

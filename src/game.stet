@@ -1,4 +1,6 @@
 // The rules of the duel: whose turn it is, who wins each order, and when the shop closes.
+part orders
+
 import random
 import ./board { Board, Bundle, Recipe, largest }
 
@@ -82,10 +84,6 @@ pub fn Game.is_over(self) -> Bool {
   @deal.counter.all(order => @board.has(order))
 }
 
-pub fn Deal.has_order(self, size: Bundle) -> Bool {
-  @counter.has(size) or size == @yours or size == @computers
-}
-
 spec fn is_ordered(deal: Deal, size: Int) -> Bool {
   size == deal.yours or size == deal.computers or any order in deal.counter { order == size }
 }
@@ -105,13 +103,12 @@ pub spec fn Game.earned_within(self, count: Int, player: Player) -> Int {
   earned(@deal, @board.sizes[..count.clamp(0, @board.sizes.size)], player)
 }
 
-// An order pays a coin a strand.
 pub fn Game.coins(self, player: Player) -> Int {
   claim result == earned(@deal, @board.sizes, player)
 
   var coins = 0
   for at, size in @board.sizes {
-    if maker_at(at) == player and @deal.has_order(size) { coins += size }
+    if maker_at(at) == player { coins += @deal.orders().pay_for(size) }
   }
 
   coins
@@ -244,8 +241,7 @@ pub fn ComputerView.known_coins(self, player: Player) -> Int {
       }
     }
 
-    is_order = @counter.has(size) or size == @own_order or size == @your_filled_order
-    if maker_at(at) == player and is_order { coins += size }
+    if maker_at(at) == player { coins += @known_orders().pay_for(size) }
   }
 
   coins

@@ -30,8 +30,7 @@ spec fn is_round(view: YourView, number: Int, round: PastRound) -> Bool {
 }
 
 fn turn(view: YourView, size: Bundle) -> Turn {
-  is_paid = view.counter.has(size) or size == view.own_order or size == view.computers_order
-  Turn { size, coins: if is_paid { size } else { 0 } }
+  Turn { size, coins: view.known_orders().pay_for(size) }
 }
 
 pub proof fn the_coins_add_up_to_the_score(game: Game) {

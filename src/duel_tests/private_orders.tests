@@ -62,7 +62,7 @@ test "your order has no effect on the computer until you fill it" (seed: u32, le
   set_time_limit(120s)
   var rng = random.new(seed)
   deal = Deal.draw(edit rng)
-  others = game.private_orders(deal.counter).filter(size => not deal.has_order(size))
+  others = game.private_orders(deal.counter).filter(size => not deal.orders().has(size))
   other = others[rng.below(others.size)]
   var a = duel_with(deal, level), b = duel_with(Deal { ..deal, yours: other }, level)
 
@@ -96,7 +96,7 @@ fn compare_with_twins(deal: Deal, level: Level, target: Bundle) -> Int {
     expect game_of(duel).board.has(move)
 
     for other in game.private_orders(deal.counter) {
-      if deal.has_order(other) or board.has(other) { continue }
+      if deal.orders().has(other) or board.has(other) { continue }
       twin_game = game_after(Deal { ..deal, computers: other }, board.sizes[1..])
       var twin = with_game(before, twin_game)
       expect twin.status() == before.status()
