@@ -12,6 +12,7 @@ import ./computer { Computer, Level }
 import ./forecasts
 import ./game { Deal, Game, is_one_round }
 import ./guessing
+import ./plans
 import ./screen
 import ./slips { Slip }
 import ./worths { worth_of }

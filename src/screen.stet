@@ -2,11 +2,12 @@
 // order.
 import unicode
 import ./board { Bundle, Recipe, Refusal, largest }
-import ./chains { Position, Sizes }
+import ./chains { Position }
 import ./forecasts
 import ./game { Player, Verdict, YourView, verdict_for }
 import ./history { Turn }
-import ./slips { Slip }
+import ./plans
+import ./slips
 
 pub const help = """
   You and the computer take turns to add a bundle of noodles to a shared board.
@@ -67,7 +68,7 @@ fn waiting_orders(view: YourView) -> Text {
   for order in view.counter + [view.own_order] {
     if view.board.has(order) { continue }
     orders.push(label(view, order))
-    steps.push(if way_to(view, order) is some(sizes) { "{sizes.size}" } else { "-" })
+    steps.push(if plans.way_to(view, order) is some(sizes) { "{sizes.size}" } else { "-" })
   }
 
   alignments = List.filled_by(orders.size, at => if at == 0 { unicode.Align.left } else { :right })
@@ -161,15 +162,10 @@ fn label(view: YourView, order: Bundle) -> Text {
   if order == view.own_order { "private {order}" } else { "{order}" }
 }
 
-// The search behind `plan` and "Steps away".
-pub fn way_to(view: YourView, size: Bundle) -> List<Bundle>? {
-  Position.of(view.board.sizes).shortest_chain(size, Sizes.of(view.counter))
-}
-
 // With no target, this plans for your private order.
 pub fn plan(view: YourView, target: Bundle?) -> Text {
   size = target else view.own_order
-  chain = way_to(view, size) else return "The shop would close before {size} could be made."
+  chain = plans.way_to(view, size) else return "The shop would close before {size} could be made."
   if chain.is_empty() { return refusal(:already_made(size)) }
   "{size} takes {chain.size.with_noun("step", "steps")}: {chain.map(step => "{step}").join(", ")}."
 }
@@ -221,15 +217,7 @@ fn look_back(view: YourView) -> Text {
   slip = slips.worst(view) else return "You made no slip at the counter."
   advice = "Look at round {slip.round}: {slip.best} was worth {slip.margin} more at the counter"
     + " than {slip.made}."
-  if not needs_warning(view, slip) { return advice }
+  if not slips.needs_warning(view, slip) { return advice }
 
   "{advice}\nBut after {slip.best}, the computer could make {label(view, view.own_order)}."
-}
-
-// Whether the look back's move, made in its round, would let the computer make your private order.
-pub fn needs_warning(view: YourView, slip: Slip) -> Bool {
-  proved require 1 <= slip.round <= view.board.rounds_played()
-
-  made = view.board.before_round(slip.round)
-  forecasts.exposed_orders(view, made, slip.best).has(view.own_order)
 }

@@ -1,7 +1,9 @@
-// The look back: finds the round in which you gave up the most at the counter.
+// The look back: finds the round in which you gave up the most at the counter, and whether the
+// better move needs a warning.
 import ./board { Bundle, largest }
 import ./chains { Position, Sizes }
 import ./counter_search { worth_at_counter }
+import ./forecasts
 import ./game { YourView }
 import ./worths { worth_of }
 
@@ -102,4 +104,12 @@ fn slip_in(view: YourView, round: Int) -> Slip {
   }
 
   slip
+}
+
+// Whether the look back's move, made in its round, would let the computer make your private order.
+pub fn needs_warning(view: YourView, slip: Slip) -> Bool {
+  proved require 1 <= slip.round <= view.board.rounds_played()
+
+  made = view.board.before_round(slip.round)
+  forecasts.exposed_orders(view, made, slip.best).has(view.own_order)
 }

@@ -36,7 +36,7 @@ pub proof fn the_look_back_warns_as_try_would(closed: Duel, slip: Slip, retried:
   require has_taken_back(closed, :round(slip.round), retried)
 
   spec view = retried.game.your_view()
-  claim screen.needs_warning(closed.game.your_view(), slip)
+  claim slips.needs_warning(closed.game.your_view(), slip)
     == (forecasts.of(view, slip.best).verdict is none
       and forecasts.exposed_orders(view, view.board.sizes, slip.best).has(view.own_order))
 }

@@ -6,6 +6,6 @@ pub proof fn there_is_always_a_plan(duel: Duel, size: Bundle) {
   require not duel.game.is_over()
 
   spec view = duel.game.your_view()
-  claim screen.way_to(view, size) is some(chain)
+  claim plans.way_to(view, size) is some(chain)
     and Position.of(duel.game.board.sizes).can_play(chain, size, Sizes.of(view.counter))
 }
