@@ -9,7 +9,7 @@ pub type Rewind = last_round | round(Int) | huge_round(Text)
 
 pub type Command =
   | make(Move)
-  | preview(Move)
+  | forecast(Move)
   | plan(Int?)
   | show_board
   | history
@@ -40,7 +40,7 @@ fn parse_words(words: [Str]) -> Command? {
     ["quit"] | ["q"] => :quit
     ["plan"] => :plan(none)
     ["plan", size] => :plan(try size.to_int())
-    ["try", ..] => :preview(try parse_move(words[1..]))
+    ["try", ..] => :forecast(try parse_move(words[1..]))
     else => :make(try parse_move(words))
   }
 }
@@ -76,5 +76,5 @@ pub proof fn a_move_with_a_broken_word_is_not_understood(meant: [Str], typed: [S
     typed[at].bytes + typed[at + 1].bytes == meant[at].bytes
   require every after in at + 1..meant.size { typed[after + 1] == meant[after] }
 
-  claim if parse_words(meant) is some(:make(_) | :preview(_)) { parse_words(typed) is none }
+  claim if parse_words(meant) is some(:make(_) | :forecast(_)) { parse_words(typed) is none }
 }

@@ -7,7 +7,7 @@ test "a sum can be written in several ways" {
 
 test "the other commands" {
   expect parse(each("", "  ", "board")) == :show_board
-  expect parse("try 4+2") == :preview(:sum_of(Recipe { first: 4, second: 2 }))
+  expect parse("try 4+2") == :forecast(:sum_of(Recipe { first: 4, second: 2 }))
   expect parse("plan") == :plan(none)
   expect parse("plan 23") == :plan(23)
   expect parse("plan 0") == :plan(0) and parse("plan 51") == :plan(51)
@@ -39,7 +39,7 @@ test "a move is read as the numbers that were typed" {
     for second in -1..=101 {
       for line in ["{first}+{second}", "{first} + {second}", "fold {first} {second}"] {
         expect parse(line) == :make(:sum_of(Recipe { first, second }))
-        expect parse("try {line}") == :preview(:sum_of(Recipe { first, second }))
+        expect parse("try {line}") == :forecast(:sum_of(Recipe { first, second }))
       }
 
       expect parse("{first} {second}") is none and parse("try {first} {second}") is none

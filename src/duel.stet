@@ -81,8 +81,8 @@ pub fn Duel.answer(edit self, line: [u8]) -> Text {
   }
 
   // The proof about `try` rests on this.
-  claim if commands.parse(line) is some(:preview(move)) and is_legal(move, old @game) {
-    result == screen.preview(@game.your_view(), size_of(move))
+  claim if commands.parse(line) is some(:forecast(move)) and is_legal(move, old @game) {
+    result == screen.forecast(@game.your_view(), size_of(move))
   }
 
   // The searches recurse once for each size that they make, so they're never deep.
@@ -97,7 +97,7 @@ pub fn Duel.answer(edit self, line: [u8]) -> Text {
   command = parsed else return screen.not_understood
   match command {
     :make(move) => @play_round(move) catch reason { screen.refusal(reason) }
-    :preview(move) => @preview(move) catch reason { screen.refusal(reason) }
+    :forecast(move) => @forecast(move) catch reason { screen.refusal(reason) }
     :plan(target) => @plan(target) catch reason { screen.refusal(reason) }
     :show_board => @status()
     :history => screen.rounds_so_far(@game.your_view())
@@ -133,7 +133,7 @@ fn Duel.play_round(edit self, move: Move) -> Text {
   }
 
   hunch = if @game.is_over() { none } else { @computer.new_hunch(@game.computer_view()) }
-  screen.round(@game.your_view(), screen.Round { yours, computers, hunch }, @taken_back)
+  screen.announce(@game.your_view(), screen.Announcement { yours, computers, hunch }, @taken_back)
 }
 
 fn Duel.take_back(edit self, rewind: Rewind) -> Text {
@@ -157,10 +157,10 @@ fn count_is_full() -> never { panic("nobody lives to take back 2^63 rounds") }
 
 // Tries the move on a copy of the board, and not of the game, which would show whether it's the
 // computer's private order.
-fn Duel.preview(self, move: Move) -> Text {
+fn Duel.forecast(self, move: Move) -> Text {
   var board = copy @game.board
   size = board.make(recipe_of(move, board))
-  screen.preview(@game.your_view(), size)
+  screen.forecast(@game.your_view(), size)
 }
 
 fn Duel.plan(self, target: Int?) -> Text {

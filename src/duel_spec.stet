@@ -38,7 +38,11 @@ spec fn has_replied(before: Duel, move: Move, after: Duel, reply: Text) -> Bool 
 }
 
 fn told(after: Duel, yours: Recipe, computers: Recipe?, hunch: Bundle?) -> Text? {
-  screen.round(after.game.your_view(), screen.Round { yours, computers, hunch }, after.taken_back)
+  screen.announce(
+    after.game.your_view(),
+    screen.Announcement { yours, computers, hunch },
+    after.taken_back,
+  )
 }
 
 // A claim can't make a call that edits its argument, so these three make it on a copy.

@@ -1,4 +1,4 @@
-// What `try` promises about a move.
+// A forecast is what `try` says of a move: what it would earn, and what could follow.
 import ./board { Bundle }
 import ./chains { Position, Sizes }
 import ./game { Game, Verdict, YourView, is_one_round, verdict_for }

@@ -4,7 +4,7 @@ import ./game { Game, YourView }
 
 pub data Turn { size: Bundle, coins: Int }
 
-// The computer has no turn if you closed the shop.
+// A line of the history. The computer has no turn if you closed the shop.
 pub data PastRound { yours: Turn, computers: Turn? }
 
 pub fn rounds(view: YourView) -> List<PastRound> {

@@ -79,15 +79,15 @@ fn score(view: YourView) -> Text {
   "Coins       you {view.your_coins}, computer {view.computers_coins}"
 }
 
-// Your move, and what the computer did and said in return.
-pub data Round { yours: Recipe, computers: Recipe?, hunch: Bundle? }
+// What there is to tell just after your move: how each size was made, and what the computer said.
+pub data Announcement { yours: Recipe, computers: Recipe?, hunch: Bundle? }
 
-// Describes a round, given the view after it and the total of rounds that were taken back. It's
+// Announces a round, given the view after it and the total of rounds that were taken back. It's
 // inline so that the proof that it can't overflow sees that both recipes were played.
-pub inline fn round(view: YourView, played: Round, taken_back: Int) -> Text {
-  var text = turn(view, :you, played.yours)
-  if played.computers is some(recipe) { text.add("\n{turn(view, :computer, recipe)}") }
-  if played.hunch is some(order) { text.add("\n{hunch(order)}") }
+pub inline fn announce(view: YourView, news: Announcement, taken_back: Int) -> Text {
+  var text = turn(view, :you, news.yours)
+  if news.computers is some(recipe) { text.add("\n{turn(view, :computer, recipe)}") }
+  if news.hunch is some(order) { text.add("\n{hunch(order)}") }
   if not view.is_over { return "{text}\n\n{status(view)}" }
 
   count = if taken_back > 0 { "Rounds taken back: {taken_back}.\n" } else { "" }
@@ -128,28 +128,28 @@ fn reward(view: YourView, maker: Player, size: Bundle) -> Text {
 fn hunch(order: Bundle) -> Text { "It eyes your bundles. \"Building toward {order}, are we?\"" }
 
 // Says what making `size` would earn you, if anything, and what could follow.
-pub fn preview(view: YourView, size: Bundle) -> Text {
-  forecast = forecasts.of(view, size)
-  outlook = if forecast.verdict is some(verdict) {
-    "After {size}, the shop would close, and {prospect(verdict)}."
+pub fn forecast(view: YourView, size: Bundle) -> Text {
+  foreseen = forecasts.of(view, size)
+  outlook = if foreseen.verdict is some(verdict) {
+    "After {size}, the shop would close, and {result_for_you(verdict)}."
   } else {
-    threats(view, size)
+    exposure(view, size)
   }
 
-  if forecast.coins == 0 { return outlook }
+  if foreseen.coins == 0 { return outlook }
 
-  "{size} would earn you {forecast.coins} coins: you {forecast.your_coins},"
-    + " computer {forecast.computers_coins}.\n{outlook}"
+  "{size} would earn you {foreseen.coins} coins: you {foreseen.your_coins},"
+    + " computer {foreseen.computers_coins}.\n{outlook}"
 }
 
-table prospect(verdict: Verdict) -> Str {
+table result_for_you(verdict: Verdict) -> Str {
   :win  => "you would win"
   :loss => "you would lose"
   :draw => "it would be a draw"
 }
 
 // Says which of the orders that you know about the computer could make after you make `size`.
-fn threats(view: YourView, size: Bundle) -> Text {
+fn exposure(view: YourView, size: Bundle) -> Text {
   exposed = forecasts.exposed_orders(view, view.board.sizes, size)
   if exposed.is_empty() {
     return "After {size}, no order that you know of is within reach."

@@ -70,28 +70,30 @@ fn numbers_in(text: Str) -> List<Int> {
   text.words().filter_map(word => word.trim_chars(ascii_set(",.")).to_int())
 }
 
-test "a preview names just the orders that the game would then let the computer make" (seed: u32) {
+test "a forecast names just the orders that the game would then let the computer make" (seed: u32) {
   for game in short_game(seed) {
     view = game.your_view()
     for size in legal_moves(game.board) {
       next = after(game, size)
       replies = if next.is_over() { [] } else { legal_moves(next.board) }
       exposed = (view.counter + [view.own_order]).filter(order => replies.has(order))
-      text = preview(view, size).lines().last() else panic("there's always a reply")
+      text = forecast(view, size).lines().last() else panic("there's always a reply")
       expect numbers_in(text)[1..] == exposed.map(order => Int(order))
       expect text.contains("the shop would close") == next.is_over()
     }
   }
 }
 
-test "a preview gives the game's own result, and its coins for an order that you know" (seed: u32) {
+test "a forecast gives the game's own result, and its coins for an order that you know" (
+  seed: u32,
+) {
   for game in short_game(seed) {
     if game.to_move() != :you { continue }
     for size in legal_moves(game.board) {
       next = after(game, size)
       (yours, theirs) = (next.coins(:you), next.coins(:computer))
       paid = yours - game.coins(:you)
-      text = preview(game.your_view(), size)
+      text = forecast(game.your_view(), size)
       if paid > 0 and size != game.computer_view().own_order {
         expect text.lines().size == 2
         expect text.lines()[0]

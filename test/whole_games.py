@@ -174,7 +174,7 @@ class Referee:
         return None
 
     # The computer's order would pay too, but `try` mustn't give it away.
-    def preview(self, size):
+    def forecast(self, size):
         if size == self.computers:
             seen["secret try"] += 1
         if size not in self.waiting():
@@ -277,7 +277,7 @@ def choose_best_move(referee, rng):
 # Types one of each kind of line that should cost no turn.
 def dawdle(game, referee, rng):
     size, target = rng.randint(-1, 55), rng.randint(1, 50)
-    expect_lines(ask(game, f"try {size}"), referee.refusal(size) or referee.preview(size))
+    expect_lines(ask(game, f"try {size}"), referee.refusal(size) or referee.forecast(size))
     if referee.refusal(size):
         expect_lines(ask(game, str(size)), referee.refusal(size))
     if not 1 <= size <= 50:
@@ -335,7 +335,7 @@ def play(seed, level, referee, choose):
             dawdle(game, referee, rng)
             starts.append(copy.deepcopy(referee))
             first, second = choose(referee, rng)
-            expect_lines(ask(game, f"try {first}+{second}"), referee.preview(first + second))
+            expect_lines(ask(game, f"try {first}+{second}"), referee.forecast(first + second))
             for typo in [f"{first} {second}", f"try {first} {second}"]:
                 expect_lines(ask(game, typo), [NOT_UNDERSTOOD])
             reply = ask(game, rng.choice(["{}+{}", "{} + {}", "fold {} {}"]).format(first, second))

@@ -54,7 +54,7 @@ test "try counts your private order, and goes by the score after a take-back" {
   ]
 }
 
-test "try promises nothing for the computer's order, though it pays, even after a take-back" {
+test "try forecasts nothing for the computer's order, though it pays, even after a take-back" {
   var duel = Duel.new(11, :cook)
   _ = make_moves(edit duel, "2 5 12")
   reply = duel.answer("try 44")
