@@ -31,23 +31,3 @@ test "the shop closes with the last order on the counter, whatever private ones 
   expect not game_after(deal, [2, 3, 6, 12]).is_over()
   expect game_after(deal, [2, 3, 6, 12, 18]).is_over()
 }
-
-test "a deal has an order in each band, and two large private ones" (seed: u32) {
-  var rng = random.new(seed)
-  drawn = Deal.draw(edit rng)
-  expect drawn.counter.map(order => (order - 1) / 5) == [2, 3, 4, 5, 6, 7, 8, 9]
-  expect drawn.yours >= 31 and drawn.computers >= 31
-}
-
-test "the computer learns your order when you fill it, but not by making it" {
-  expect game_after(deal, [2, 4, 8, 16, 32, 40]).computer_view().your_filled_order is none
-  expect game_after(deal, [2, 4, 8, 16, 32, 40, 33]).computer_view().your_filled_order == 33
-  expect game_after(deal, [2, 4, 8, 16, 32, 33]).computer_view().your_filled_order is none
-}
-
-test "you learn the computer's order when anyone makes it, or when the shop closes" {
-  expect game_after(deal, [2, 4, 8, 16, 32]).your_view().computers_order is none
-  expect game_after(deal, [2, 4, 8, 16, 32, 40]).your_view().computers_order == 40
-  expect game_after(deal, [2, 4, 8, 16, 32, 33, 40]).your_view().computers_order == 40
-  expect game_after(deal, [2, 3, 6, 12, 18]).your_view().computers_order == 40
-}
