@@ -53,13 +53,11 @@ pub spec fn Board.accepts(self, recipe: Recipe) -> Bool {
 
 // Puts the recipe's sum on the board and returns it, or fails with a Refusal.
 pub fn Board.make(edit self, recipe: Recipe) -> Bundle {
-  spec sum = recipe.first + recipe.second
-  claim succeeds
-    == ((old self).has(recipe.first)
-      and (old self).has(recipe.second)
-      and sum <= largest
-      and not (old self).has(sum))
-  claim if succeeds { result == sum and @sizes == old @sizes + [result] }
+  claim succeeds == (old self).accepts(recipe)
+  claim if succeeds {
+    result == recipe.first + recipe.second and @sizes == old @sizes + [result]
+  }
+
   claim if fails { @sizes == old @sizes }
 
   if not @has(recipe.first) { fail Refusal.not_on_board(recipe.first) }

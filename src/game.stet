@@ -55,11 +55,7 @@ pub fn Game.play(edit self, recipe: Recipe) -> Bundle {
 
   spec sum = recipe.first + recipe.second
   claim @deal == old @deal
-  claim succeeds
-    == ((old @board).has(recipe.first)
-      and (old @board).has(recipe.second)
-      and sum <= largest
-      and not (old @board).has(sum))
+  claim succeeds == (old @board).accepts(recipe)
   claim if fails { identical(self, old self) }
   claim if succeeds {
     result == sum and @board.sizes == old @board.sizes + [result]
