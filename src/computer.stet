@@ -166,7 +166,6 @@ fn draw_luck(position: Position, level: Level, edit rng: random.Rng) -> Luck {
       if _rest.holds(left) { position.in_reach.holds(left) }
     }
 
-    invariant every option in options { position.in_reach.holds(option.size) }
     invariant every done: Bundle {
       if position.in_reach.holds(done) and not _rest.holds(done) {
         any option in options { option.size == done }

@@ -90,7 +90,6 @@ fn slip_in(view: YourView, round: Int) -> Slip {
 
   var slip = Slip { round, made, best: made, margin: 0 }
   for size in 1..=largest {
-    invariant slip.round == round and slip.made == made
     invariant slip.margin == 0 or (slip.margin > 0 and slip.margin == gain(view, round, slip.best))
     invariant slip.margin == 0 or slip.best < size
     invariant every smaller in 1..size {
