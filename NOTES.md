@@ -42,7 +42,6 @@
 - A round's slip is the greatest worth among your legal moves, less the worth of the move that you made. A round in which your move made either private order is skipped. The look back names the largest slip above 0, the earliest if tied, and its best move, the smallest if tied.
 
 ### The program
-- You move first.
 - While the shop is open, an empty line shows the board.
 - After the shop closes, only `undo`, `retry N`, `history`, `help`, `?`, `quit` and `q` work. Every other line, even an empty one, gets `The shop is closed.` A take-back reopens the shop.
 - The end of the input quits, and the exit code is 0 whoever wins. It's 1 if the input can't be read, and 2 for a wrong option.
