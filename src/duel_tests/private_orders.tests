@@ -49,7 +49,10 @@ test "the computer goes on guessing after it takes your order, and you're shown 
     ),
     (
       "try 48",
-      "48 would earn you 48 coins: you 62, computer 99.\nAfter 48, the computer could make 34 or 41.",
+      """
+        48 would earn you 48 coins: you 62, computer 99.
+        After 48, the computer could make 34 or 41.
+        """,
     ),
   ])
   expect duel.answer("48").ends_with("you 62, computer 140")
